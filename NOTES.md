@@ -1,0 +1,17 @@
+# Notes
+
+## Open questions about the spec
+- **How are the banks combined?** The spec asks for one estimate from several banks. They overlap, so adding them up would count some packets twice. We take each column from the densest bank whose bucket is usable there, and also report each bank alone.
+- **What is the loss if packets are duplicated, or stray in from another interval?** Counts can't tell those from packets that weren't lost. We report sent minus received, as RTP does, so the loss can be negative.
+
+## Rules that must always hold
+1. A bucket whose counts or check values disagree never contributes to the delay.
+2. With no loss, the full bank gives the exact total delay, even if packets are reordered.
+3. If no bucket is usable, no estimate is given. If one is, an estimate is given.
+4. No packet supports the estimate twice, so the support is never more than was sent or received.
+5. The loss is the number of packets sent minus the number received, however many buckets are spoiled.
+6. Tables that can't be compared, or that were damaged on their way, are refused and never turned into a measurement.
+
+## Other rules
+- A bucket that's empty at both ends agrees, but isn't usable, since it has no packet to measure.
+- A negative delay is reported as it is. It means that the clocks aren't synchronized, or that the two ends were swapped.
