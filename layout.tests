@@ -1,0 +1,48 @@
+test "the default layout" {
+  layout = Layout.new()
+  expect layout.buckets == 256 and layout.one_in == [1, 8, 64, 512, 4096] and layout.seed == 0
+}
+
+test "the smallest and largest layouts are accepted" {
+  expect Layout.new(1, [1]).bank_count() == 1
+  expect Layout.new(max_buckets, List.filled_by(33, b => 1 << b)).bank_count() == 33
+}
+
+test "an impossible number of buckets is refused" {
+  expect Layout.new(each(Int.min_value(), -1, 0, max_buckets + 1)) fails :bad_bucket_count
+}
+
+test "rates have to be rising powers of two that begin with the full bank" {
+  refused: List<List<Int>> = [[], [0], [8], [1, 1], [1, 6], [1, 8, 4], [1, -8], [1, max_one_in * 2]]
+  for one_in in refused { expect Layout.new(one_in: one_in) fails :bad_sampling_rates }
+}
+
+// These are the first two outputs of the reference SplitMix64 for the seed 0.
+test "the hash is SplitMix64's" {
+  expect scramble(0x9e37_79b9_7f4a_7c15) == 0xe220_a839_7b1d_cdaf
+  expect scramble(0x3c6e_f372_fe94_f82a) == 0x6e78_9e6a_a1b9_65f4
+}
+
+test "the ends of the hash's range are in the first and last columns" {
+  buckets = u32(each(1, 3, 256, max_buckets))
+  expect column_of(0, buckets) == 0
+  expect column_of(u64.max_value(), buckets) == buckets - 1
+}
+
+// Real ids are often counters, which may be in any part of the word.
+test "counters spread evenly over the columns, and each bank samples its share" {
+  shift = each(0, 16, 48)
+  layout = Layout.new(10, [1, 4, 16], seed: 7)
+  var counts = [[0; 10]; 3]
+  for n in 0..32_000 {
+    hash = hash_of(u64(n) << shift, layout.key())
+    for bank in 0..=layout.sparsest_bank(hash.trailing_zeros()) {
+      counts[bank][column_of(hash, 10)] += 1
+    }
+  }
+
+  for bank, one_in in layout.one_in {
+    expected = 3200 / one_in
+    for count in counts[bank] { expect (count - expected).abs() <= 4 * expected.isqrt() }
+  }
+}
