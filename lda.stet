@@ -3,7 +3,16 @@
 
 pub module
 
+import ./bucket
 import ./layout
+import ./station
+import ./summary
 
 pub type Layout = layout.Layout
 pub type LayoutError = layout.LayoutError
+
+pub type Packet = station.Packet
+pub type Station = station.Station
+
+pub type Bucket = bucket.Bucket
+pub type Summary = summary.Summary

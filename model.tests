@@ -1,0 +1,54 @@
+// A slow, plain version of the package, which keeps every packet, and helpers for the tests.
+
+import ./bucket { Bucket }
+import ./layout { Layout }
+import ./station { Packet, Station }
+import ./summary { Summary }
+
+// Generated layouts are small, so that a few packets share buckets and reach the sparse banks.
+pub data SmallLayout { buckets: Width, has_rate: [Bool; 4], seed: u64 }
+pub type Width = Int where 1 <= it <= 6
+
+pub fn SmallLayout.layout(self) -> Layout {
+  var one_in: List<Int> = [1]
+  for i, is_used in @has_rate {
+    if is_used { one_in.push(2 << i) }
+  }
+
+  Layout.new(@buckets, one_in, @seed)
+}
+
+pub fn summary_of(layout: Layout, packets: [Packet]) -> Summary {
+  var station = Station.new(layout)
+  for packet in packets { station.record(packet) }
+  station.summary()
+}
+
+fn plain_scramble(bits: u64) -> u64 {
+  var n = bits
+  n = (n ^ (n >> 30)) *% 0xbf58_476d_1ce4_e5b9
+  n = (n ^ (n >> 27)) *% 0x94d0_49bb_1331_11eb
+  n ^ (n >> 31)
+}
+
+fn plain_hash(layout: Layout, id: u64) -> u64 { plain_scramble(id ^ plain_scramble(layout.seed)) }
+
+// Returns the packets that belong in one bucket.
+pub fn packets_in(layout: Layout, bank: Int, column: Int, packets: [Packet]) -> List<Packet> {
+  packets.filter(packet => {
+    hash = i128(plain_hash(layout, packet.id))
+    hash % layout.one_in[bank] == 0 and hash / (1 << 32) * layout.buckets / (1 << 32) == column
+  })
+}
+
+pub fn plain_bucket(layout: Layout, bank: Int, column: Int, packets: [Packet]) -> Bucket {
+  var bucket = Bucket {}
+  for packet in packets_in(layout, bank, column, packets) {
+    spread = plain_hash(layout, packet.id) *% 0x9e37_79b9_7f4a_7c15
+    bucket.count += 1
+    bucket.time_sum += packet.time
+    bucket.check = bucket.check +% (spread ^ (spread >> 32))
+  }
+
+  bucket
+}

@@ -1,0 +1,57 @@
+// Records the packets that pass one end of the cable. This is the code that runs for every packet.
+//
+// A packet belongs to the full bank and perhaps to some sparser ones. Updating each of them would
+// take a branch that can't be predicted, so a station only updates a cell for the sparsest. A
+// bank's bucket is then the sum of its own cell and those of the sparser banks in its column, which
+// `summary` works out once for the whole interval.
+
+import ./bucket { Bucket }
+import ./layout { Layout, check_of, column_of, hash_of }
+import ./summary { Summary }
+
+// The id has to be the same at both ends of the cable, and unique within an interval. The time may
+// be in any unit and from any epoch, as long as both ends use the same ones.
+pub data Packet { id: u64, time: Int }
+
+pub type Station {
+  pub readonly layout: Layout,
+  pub readonly interval: u64,
+  key: u64,
+  // Where a hash's row of cells starts, by the number of zero bits that the hash ends in.
+  row_starts: [Size; 65],
+  // A row for each bank, with a cell for each column.
+  cells: List<Bucket>,
+}
+
+// Returns a station that has recorded nothing. `interval` numbers the period that it measures.
+pub fn Station.new(take layout: Layout, interval: u64 = 0) -> Station {
+  var row_starts: [Size; 65] = [0; 65]
+  for zeros in 0..65 {
+    row_starts[zeros] = layout.sparsest_bank(zeros) * layout.buckets
+  }
+
+  cells = List.filled(layout.bank_count() * layout.buckets, Bucket {})
+  key = layout.key()
+  Station { layout, interval, key, row_starts, cells }
+}
+
+pub fn Station.record(edit self, packet: Packet) {
+  claim never allocates
+
+  hash = hash_of(packet.id, @key)
+  column = column_of(hash, u32(@layout.buckets))
+  @cells[@row_starts[hash.trailing_zeros()] + column].add(packet.time, check_of(hash))
+}
+
+// Returns the banks as they are now. The station can go on recording.
+pub fn Station.summary(self) -> Summary {
+  width = @layout.buckets
+  var banks = List<List<Bucket>>(), running = List.filled(width, Bucket {})
+  for bank in reverse 0..@layout.bank_count() {
+    for column in 0..width { running[column].absorb(@cells[bank * width + column]) }
+    banks.push(running)
+  }
+
+  banks.reverse()
+  Summary.new(@layout, @interval, banks)
+}
