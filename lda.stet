@@ -5,6 +5,7 @@ pub module
 
 import ./bucket
 import ./layout
+import ./report
 import ./station
 import ./summary
 
@@ -16,3 +17,13 @@ pub type Station = station.Station
 
 pub type Bucket = bucket.Bucket
 pub type Summary = summary.Summary
+
+pub type BankReport = report.BankReport
+pub type Delay = report.Delay
+pub type Mismatch = report.Mismatch
+pub type Report = report.Report
+
+// Measures the cable from the summaries of the same interval at its two ends.
+pub fn compare(sent: Summary, received: Summary) -> Report fails Mismatch {
+  report.compare(sent, received)
+}

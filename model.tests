@@ -2,6 +2,7 @@
 
 import ./bucket { Bucket }
 import ./layout { Layout }
+import ./report { BankReport, Delay, Report }
 import ./station { Packet, Station }
 import ./summary { Summary }
 
@@ -51,4 +52,43 @@ pub fn plain_bucket(layout: Layout, bank: Int, column: Int, packets: [Packet]) -
   }
 
   bucket
+}
+
+// Works out a report from the packets' own ids and times, with no counts or check values.
+pub fn plain_report(layout: Layout, sent: [Packet], received: [Packet]) -> Report {
+  var banks = List<BankReport>(), supporting = Set<u64>()
+  for bank, one_in in layout.one_in {
+    var usable_buckets = 0, spoiled_buckets = 0, ids = Set<u64>()
+    for column in 0..layout.buckets {
+      sent_ids = packets_in(layout, bank, column, sent).map(packet => packet.id).sorted()
+      received_ids = packets_in(layout, bank, column, received).map(packet => packet.id).sorted()
+      if sent_ids != received_ids {
+        spoiled_buckets += 1
+      } else if not sent_ids.is_empty() {
+        usable_buckets += 1
+        ids.extend(sent_ids)
+      }
+    }
+
+    delay = plain_delay(ids, sent, received)
+    banks.push(BankReport { one_in, usable_buckets, spoiled_buckets, delay })
+    supporting.add_all(ids)
+  }
+
+  delay = plain_delay(supporting, sent, received)
+  Report { sent: sent.size, received: received.size, delay, banks }
+}
+
+fn plain_delay(ids: Set<u64>, sent: [Packet], received: [Packet]) -> Delay? {
+  if ids.is_empty() { return none }
+  var total = i128(0)
+  for packet in received {
+    if ids.has(packet.id) { total += packet.time }
+  }
+
+  for packet in sent {
+    if ids.has(packet.id) { total -= packet.time }
+  }
+
+  Delay { total, packets: sent.count(packet => ids.has(packet.id)) }
 }

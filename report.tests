@@ -1,0 +1,129 @@
+import random
+import ./layout { Layout }
+import ./model { SmallLayout, plain_report, summary_of }
+import ./station { Packet, Station }
+
+fn measure(layout: Layout, sent: [Packet], received: [Packet]) -> Report {
+  compare(summary_of(layout, sent), summary_of(layout, received))
+}
+
+fn packets_at(time: Int, ids: [u64]) -> List<Packet> { ids.map(id => Packet { id, time }) }
+
+fn first_ids(count: Size) -> List<u64> { List.filled_by(count, n => u64(n)) }
+
+test "a measurement, worked by hand" {
+  sent = [Packet { id: 1, time: 100 }, Packet { id: 2, time: 110 }]
+  received = [Packet { id: 2, time: 114 }, Packet { id: 1, time: 121 }]
+  report = measure(Layout.new(), sent, received)
+  expect report.lost() == 0 and report.loss_rate() == 0.0
+  expect report.delay == Delay { total: 25, packets: 2 }
+  expect report.delay?.average() == 12.5
+}
+
+data Trip { id: u64, sent_at: Int, received_at: Int }
+
+test "with no loss the total is exact, in any order" (
+  small: SmallLayout,
+  trips: List<Trip>,
+  seed: u8,
+) {
+  var received = trips.map(trip => Packet { id: trip.id, time: trip.received_at })
+  var rng = random.new(seed), total = i128(0)
+  rng.shuffle(edit received)
+  for trip in trips { total += i128(trip.received_at) - trip.sent_at }
+
+  sent = trips.map(trip => Packet { id: trip.id, time: trip.sent_at })
+  report = measure(small.layout(), sent, received)
+  expected: Delay? = if trips.is_empty() { none } else { Delay { total, packets: trips.size } }
+  expect report.banks[0].delay == expected and report.delay == expected
+  expect report.lost() == 0
+}
+
+type Fate = arrives(Int) | lost | duplicated(Int, Int) | replaced(Int)
+
+test "it matches a version that keeps every packet" (
+  small: SmallLayout,
+  trips: List<(Int, Fate)>,
+  clean_count: u8,
+) {
+  var sent = packets_at(0, first_ids(clean_count / 8))
+  var received = sent.map(packet => Packet { id: packet.id, time: Int(packet.id) + 1 })
+  for (sent_at, fate) in trips {
+    id = u64(sent.size)
+    sent.push(Packet { id, time: sent_at })
+    match fate {
+      :arrives(time) => received.push(Packet { id, time })
+      :lost => {}
+      :duplicated(time, again) => received.extend([Packet { id, time }, Packet { id, time: again }])
+      :replaced(time) => received.push(Packet { id: ~id, time })
+    }
+  }
+
+  layout = small.layout()
+  expect measure(layout, sent, received.reversed()) == plain_report(layout, sent, received)
+}
+
+test "the check value catches what equal counts hide" {
+  cases: List<(List<u64>, List<u64>)> = [
+    ([1, 2], [1, 3]),  // A stray takes a lost packet's place.
+    ([1, 2], [1, 1]),  // A duplicate does.
+    ([1, 4], [2, 3]),  // The ids have the same sum.
+    ([1, 1], [2, 2]),  // Any hashes of these have the same xor.
+  ]
+
+  for (sent, received) in cases {
+    report = measure(Layout.new(1, [1]), packets_at(0, sent), packets_at(5, received))
+    expect report.lost() == 0 and report.delay is none and report.banks[0].spoiled_buckets == 1
+  }
+}
+
+// Under the seed 0, the id 0 adds nothing to the check value.
+test "the count catches what equal check values hide" {
+  layout = Layout.new(1, [1])
+  sent = summary_of(layout, packets_at(0, [0, 1]))
+  received = summary_of(layout, packets_at(5, [1]))
+  expect sent.banks[0][0].check == received.banks[0][0].check
+  expect compare(sent, received).delay is none
+}
+
+test "an idle cable has no estimate and no loss rate" {
+  report = measure(Layout.new(), [], [])
+  expect report.delay is none and report.lost() == 0 and report.loss_rate() is none
+  expect report.banks.all(bank => bank.usable_buckets == 0 and bank.spoiled_buckets == 0)
+}
+
+test "a cut cable loses everything, and has no estimate" {
+  report = measure(Layout.new(), packets_at(0, first_ids(50)), [])
+  expect report.delay is none and report.lost() == 50 and report.loss_rate() == 1.0
+}
+
+test "duplicates make the loss negative" {
+  report = measure(Layout.new(), packets_at(0, [1, 2]), packets_at(5, [1, 2, 2]))
+  expect report.lost() == -1 and report.loss_rate() == -0.5
+}
+
+test "the most extreme delays are exact, in both directions" {
+  early = packets_at(Int.min_value(), first_ids(3))
+  late = packets_at(Int.max_value(), first_ids(3))
+  total = 3 * i128(u64.max_value())
+  expect measure(Layout.new(1), early, late).delay == Delay { total, packets: 3 }
+  expect measure(Layout.new(1), late, early).delay == Delay { total: -total, packets: 3 }
+}
+
+test "sparse banks still give an estimate when loss spoils the whole full bank" {
+  ids = first_ids(20_000)
+  report = measure(Layout.new(32), packets_at(0, ids), packets_at(7, ids[1000..]))
+  expect report.lost() == 1000 and report.banks[0].delay is none
+  expect report.delay is some(delay) and delay.average() == 7.0 and delay.packets >= 100
+}
+
+test "summaries with different layouts are refused" {
+  other = each(Layout.new(255), Layout.new(one_in: [1, 8, 64, 512, 2048]), Layout.new(seed: 1))
+  expect compare(summary_of(Layout.new(), []), summary_of(other, [])) fails :different_layouts
+}
+
+test "summaries of different intervals are refused" {
+  sent = Station.new(Layout.new(), interval: 1).summary()
+  received = Station.new(Layout.new(), interval: 2).summary()
+  expect compare(sent, received) fails :different_intervals
+}
