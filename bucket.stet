@@ -16,3 +16,8 @@ internal fn Bucket.absorb(edit self, other: Bucket) {
   @time_sum += other.time_sum
   @check = @check +% other.check
 }
+
+// Returns whether `count` times could add up to `time_sum`.
+internal fn Bucket.has_possible_time_sum(self) -> Bool {
+  i128(@count) * Int.min_value() <= @time_sum <= i128(@count) * Int.max_value()
+}

@@ -3,6 +3,8 @@
 // Both ends of a cable have to place a packet alike, so a change to any function of the hash makes
 // this version's tables incomparable with earlier ones.
 
+import bytes { Bytes }
+
 // The high half of a packet's hash chooses its column, and the low half decides which banks sample
 // it. Both limits come from that split.
 pub const max_buckets = (1 << 32) - 1
@@ -19,7 +21,7 @@ pub type Layout {
   pub readonly seed: u64,
 } where 1 <= buckets <= max_buckets and has_valid_rates(one_in)
 
-pub Layout is Equal
+pub Layout is Equal, Bytes
 
 pub type LayoutError = bad_bucket_count | bad_sampling_rates
 

@@ -16,6 +16,7 @@ pub type Packet = station.Packet
 pub type Station = station.Station
 
 pub type Bucket = bucket.Bucket
+pub type DecodeError = summary.DecodeError
 pub type Summary = summary.Summary
 
 pub type BankReport = report.BankReport

@@ -1,0 +1,88 @@
+import ./model { SmallLayout, summary_of }
+import ./report { Delay, compare }
+import ./station { Packet, Station }
+
+fn sample() -> Summary {
+  var station = Station.new(Layout.new(2, [1, 2], seed: 3), interval: 4)
+  for n in 0..6 {
+    station.record(Packet { id: u64(n), time: 1_800_000_000_000_000_000 + n })
+  }
+
+  station.summary()
+}
+
+test "decoding undoes encoding" (small: SmallLayout, packets: List<Packet>) {
+  summary = summary_of(small.layout(), packets)
+  expect Summary.decode(summary.encode()) == summary
+}
+
+test "any flipped bit is refused" {
+  encoded = sample().encode()
+  for bit in 0..8 * encoded.size {
+    var damaged = copy encoded
+    damaged[bit / 8] ^= u8(1) << (bit % 8)
+    expect Summary.decode(damaged) fails :bad_checksum
+  }
+}
+
+test "input that's cut short or too long is refused" {
+  encoded = sample().encode()
+  for size in 0..encoded.size { expect Summary.decode(encoded[..size]) fails :bad_checksum }
+  expect Summary.decode(encoded + [0]) fails :bad_checksum
+}
+
+// These have a summary's fields and none of its rules, as a faulty peer's would.
+data LooseLayout { buckets: Int, one_in: List<Int>, seed: u64 = 0 }
+data LooseSummary is Bytes { layout: LooseLayout, interval: u64 = 0, banks: List<List<Bucket>> }
+
+fn with_checksum(body: [u8]) -> List<u8> { concat([body, crc.crc32c(0, body).le_bytes()]) }
+
+fn forge(buckets: Int, one_in: [Int], banks: [List<Bucket>]) -> List<u8> {
+  with_checksum(bytes.encode(LooseSummary { layout: LooseLayout { buckets, one_in }, banks }))
+}
+
+test "a summary that no station could make is refused, even with a good checksum" {
+  one = Bucket { count: 1 }
+  expect Summary.decode(forge(1, [1, 2], [[one], [one]])).packets() == 1
+
+  refused = [
+    with_checksum(""),
+    with_checksum("not a summary"),
+    forge(0, [1], [[]]),
+    forge(1, [], []),
+    forge(1, [2], [[one]]),
+    forge(1, [1, 2], [[one]]),
+    forge(1, [1, 2], [[one], [one, one]]),
+    forge(max_packets >> 25, [1], [[one]]),
+    forge(1, [1, 2], [[one], [Bucket { count: 2 }]]),
+    forge(2, [1], [[one, Bucket { count: max_packets }]]),
+    forge(200, [1], [List.filled(200, Bucket { count: max_packets })]),
+    forge(1, [1], [[Bucket { time_sum: 1 }]]),
+    forge(1, [1], [[Bucket { count: 1, time_sum: i128(Int.max_value()) + 1 }]]),
+    forge(1, [1], [[Bucket { count: 1, time_sum: i128(Int.min_value()) - 1 }]]),
+  ]
+
+  for encoded in refused { expect Summary.decode(encoded) fails :invalid_summary }
+}
+
+test "the fullest summaries can be decoded and compared" {
+  early = Bucket { count: max_packets, time_sum: i128(max_packets) * Int.min_value() }
+  late = Bucket { count: max_packets, time_sum: i128(max_packets) * Int.max_value() }
+  sent = Summary.decode(forge(1, [1], [[early]]))
+  received = Summary.decode(forge(1, [1], [[late]]))
+  total = i128(max_packets) * u64.max_value()
+  expect compare(sent, received).delay == Delay { total, packets: max_packets }
+}
+
+// Damage seldom gets past the checksum, so this mends the checksum to reach the code behind it.
+test "a changed summary is refused, or is safe to compare" (at: u16, byte: u8) {
+  original = sample()
+  var body = bytes.encode(original)
+  body[Int(at) % body.size] = byte
+  changed = Summary.decode(with_checksum(body)) catch e {
+    expect e == :invalid_summary
+    return
+  }
+
+  expect (compare(changed, changed).delay?.packets else 0) == changed.packets()
+}
