@@ -9,6 +9,9 @@ import ./bucket { Bucket }
 import ./layout { Layout, check_of, column_of, hash_of }
 import ./summary { Summary }
 
+// How many packets `record_all` hashes side by side.
+const block_size = 64
+
 // The id has to be the same at both ends of the cable, and unique within an interval. The time may
 // be in any unit and from any epoch, as long as both ends use the same ones.
 pub data Packet { id: u64, time: Int }
@@ -41,6 +44,36 @@ pub fn Station.record(edit self, packet: Packet) {
   hash = hash_of(packet.id, @key)
   column = column_of(hash, u32(@layout.buckets))
   @cells[@row_starts[hash.trailing_zeros()] + column].add(packet.time, check_of(hash))
+}
+
+// Does what calling `record` for each packet does, but faster.
+pub simd fn Station.record_all(edit self, packets: [Packet]) {
+  claim never allocates
+
+  key = @key
+  buckets = u32(@layout.buckets)
+  var hashes = [u64(0); block_size], checks = [u64(0); block_size], columns = [0; block_size]
+  var at: Size = 0
+  while at + block_size <= packets.size {
+    block = packets[at..at + block_size]
+
+    // The hashing has a loop of its own so that it can be vectorized. The updates can't be, since
+    // two packets may share a cell.
+    for k in 0..block_size {
+      hash = hash_of(block[k].id, key)
+      hashes[k] = hash
+      checks[k] = check_of(hash)
+      columns[k] = column_of(hash, buckets)
+    }
+
+    for k in 0..block_size {
+      @cells[@row_starts[hashes[k].trailing_zeros()] + columns[k]].add(block[k].time, checks[k])
+    }
+
+    at += block_size
+  }
+
+  for packet in packets[at..] { @record(packet) }
 }
 
 // Returns the banks as they are now. The station can go on recording.

@@ -39,3 +39,26 @@ test "a station goes on recording after a summary" {
   expect first.packets() == 1 and station.summary().packets() == 2
   expect first.interval == 9
 }
+
+test "batches give the same summary as single packets" (
+  small: SmallLayout,
+  batches: List<List<Packet>>,
+) {
+  var station = Station.new(small.layout()), all = List<Packet>()
+  for batch in batches {
+    station.record_all(batch)
+    all.extend(batch)
+  }
+
+  expect station.summary() == summary_of(small.layout(), all)
+}
+
+// Generated batches seldom fill a block.
+test "batches that end near the edge of a block" {
+  size = each(1, 2, 5) * block_size + each(-1, 0, 1)
+  layout = Layout.new(each(1, 7, 256), [1, 2, 16, 1 << 32], seed: each(0, 5))
+  packets = List.filled_by(size, n => Packet { id: u64(n), time: Int.max_value() - n * n })
+  var station = Station.new(layout)
+  station.record_all(packets)
+  expect station.summary() == summary_of(layout, packets)
+}
