@@ -1,7 +1,11 @@
 // Compares the summaries from the two ends of a cable.
 
 import ./bucket { Bucket }
-import ./summary { Summary }
+import ./rules {
+  are_sound, is_bounded, column_delay, column_support, count_in, delay_in, has_no_usable_bucket,
+  have_same_shape, is_bank_delay, is_combined_delay, support_in, usable_at,
+}
+import ./summary { Summary, summary_is_sound }
 
 // The total delay of some packets, in the unit of their times, and how many they are.
 pub data Delay { total: i128, packets: Int } where packets > 0
@@ -35,8 +39,29 @@ Mismatch is Shown {
 }
 
 pub fn compare(sent: Summary, received: Summary) -> Report fails Mismatch {
+  claim never panics
+  claim succeeds == (sent.layout == received.layout and sent.interval == received.interval)
+  claim if succeeds { result.sent == count_in(sent.banks[0]) }
+  claim if succeeds { result.received == count_in(received.banks[0]) }
+  claim if succeeds {
+    result.banks.size == sent.banks.size and every bank in 0..sent.banks.size {
+      is_bank_delay(result.banks[bank].delay, sent.banks[bank], received.banks[bank])
+    }
+  }
+
+  claim if succeeds { is_combined_delay(result.delay, sent.banks, received.banks) }
+  claim if succeeds {
+    (result.delay is none) == has_no_usable_bucket(sent.banks, received.banks)
+  }
+
+  claim if succeeds and result.delay is some(delay) {
+    delay.packets <= result.sent and delay.packets <= result.received
+  }
+
   if sent.layout != received.layout { fail :different_layouts }
   if sent.interval != received.interval { fail :different_intervals }
+  proof summary_is_sound(sent)
+  proof summary_is_sound(received)
 
   banks = List.filled_by(sent.banks.size, bank => {
     bank_report(sent.layout.one_in[bank], sent.banks[bank], received.banks[bank])
@@ -53,8 +78,17 @@ fn agree(sent: Bucket, received: Bucket) -> Bool {
 fn is_usable(sent: Bucket, received: Bucket) -> Bool { sent.count > 0 and agree(sent, received) }
 
 fn bank_report(one_in: Int, sent: [Bucket], received: [Bucket]) -> BankReport {
+  proved require sent.size == received.size, is_bounded(sent), is_bounded(received)
+  claim never panics
+  claim is_bank_delay(result.delay, sent, received)
+
   var usable_buckets = 0, spoiled_buckets = 0, total = i128(0), packets = 0
   for column, bucket in sent {
+    invariant total == range_list(0, column).sum(c => delay_in(sent[c], received[c]))
+    invariant packets == range_list(0, column).sum(c => support_in(sent[c], received[c]))
+    invariant 0 <= packets <= count_in(sent[..column])
+    invariant -packets * (1 << 64) <= total <= packets * (1 << 64)
+
     if is_usable(bucket, received[column]) {
       usable_buckets += 1
       total += received[column].time_sum - bucket.time_sum
@@ -70,8 +104,26 @@ fn bank_report(one_in: Int, sent: [Bucket], received: [Bucket]) -> BankReport {
 // The buckets in a column hold smaller and smaller parts of the same packets. So the first usable
 // one has the most to tell, and adding a second would count its packets twice.
 fn combined_delay(sent: [List<Bucket>], received: [List<Bucket>]) -> Delay? {
+  proved require have_same_shape(sent, received), are_sound(sent), are_sound(received)
+  claim never panics
+  claim if result is some(delay) {
+    delay.packets <= count_in(sent[0]) and delay.packets <= count_in(received[0])
+  }
+
+  claim is_combined_delay(result, sent, received)
+  claim (result is none) == has_no_usable_bucket(sent, received)
+
   var total = i128(0), packets = 0
   for column in 0..sent[0].size {
+    invariant total == range_list(0, column).sum(c => column_delay(sent, received, c, 0))
+    invariant packets == range_list(0, column).sum(c => column_support(sent, received, c, 0))
+    invariant 0 <= packets <= count_in(sent[0][..column])
+      and packets <= count_in(received[0][..column])
+    invariant -packets * (1 << 64) <= total <= packets * (1 << 64)
+    invariant (packets == 0) == every b in 0..sent.size {
+      every c in 0..column { not usable_at(sent, received, b, c) }
+    }
+
     bank = densest_usable_bank(sent, received, column) else continue
     total += received[bank][column].time_sum - sent[bank][column].time_sum
     packets += sent[bank][column].count
@@ -81,7 +133,23 @@ fn combined_delay(sent: [List<Bucket>], received: [List<Bucket>]) -> Delay? {
 }
 
 fn densest_usable_bank(sent: [List<Bucket>], received: [List<Bucket>], column: Int) -> Int? {
+  proved require have_same_shape(sent, received), 0 <= column < sent[0].size
+  claim if result is some(bank) {
+    usable_at(sent, received, bank, column)
+      and column_support(sent, received, column, 0) == sent[bank][column].count
+      and column_delay(sent, received, column, 0)
+        == delay_in(sent[bank][column], received[bank][column])
+  } else {
+    column_support(sent, received, column, 0) == 0
+      and column_delay(sent, received, column, 0) == 0
+      and every bank in 0..sent.size { not usable_at(sent, received, bank, column) }
+  }
+
   for bank in 0..sent.size {
+    invariant column_support(sent, received, column, 0)
+      == column_support(sent, received, column, bank)
+    invariant column_delay(sent, received, column, 0) == column_delay(sent, received, column, bank)
+
     if is_usable(sent[bank][column], received[bank][column]) { return bank }
   }
 

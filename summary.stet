@@ -4,6 +4,7 @@ import bytes { Bytes }
 import crc
 import ./bucket { Bucket }
 import ./layout { Layout }
+import ./rules { are_sound, count_in, has_bounded_times, is_within }
 
 // The most that a Size can count.
 const max_packets = 1 << 56
@@ -29,6 +30,7 @@ internal fn Summary.new(
   interval: u64,
   take banks: List<List<Bucket>>,
 ) -> Summary {
+  // allow(slow-guard): it runs once for an interval, and costs no more than building the banks.
   Summary { layout, interval, banks }
 }
 
@@ -36,12 +38,20 @@ internal fn Summary.new(
 // or support its estimate with more packets than were sent.
 fn could_be_recorded(banks: [List<Bucket>]) -> Bool {
   require banks.size >= 1, every bank in banks { bank.size == banks[0].size }
+  claim if result { count_in(banks[0]) <= max_packets }
+  claim if result {
+    every bank in banks { is_within(bank, banks[0]) and has_bounded_times(bank) }
+  }
 
-  banks[0].sum(bucket => i128(bucket.count)) <= max_packets and banks.all(bank => {
-    every column, bucket in bank {
-      bucket.count <= banks[0][column].count and bucket.has_possible_time_sum()
+  full = banks[0]
+  if full.sum(bucket => i128(bucket.count)) > max_packets { return false }
+  for bank in banks {
+    for column, bucket in bank {
+      if bucket.count > full[column].count or not bucket.has_possible_time_sum() { return false }
     }
-  })
+  }
+
+  true
 }
 
 // Returns how many packets the station recorded.
@@ -71,4 +81,22 @@ pub fn Summary.decode(encoded: [u8]) -> Summary fails DecodeError {
   body = encoded[..encoded.size - checksum_size]
   if encoded.load_le32(body.size) != crc.crc32c(0, body) { fail :bad_checksum }
   bytes.try_decode<Summary>(body) else fail :invalid_summary
+}
+
+internal proof fn summary_is_sound(summary: Summary) {
+  claim are_sound(summary.banks)
+
+  full = summary.banks[0]
+  prove count_in(full) <= max_packets
+  prove every bank in summary.banks { is_within(bank, full) }
+  prove every bank in summary.banks { count_in(bank) <= count_in(full) } by {
+    holds_fewer(bank, full)
+  }
+}
+
+proof fn holds_fewer(bank: [Bucket], full: [Bucket]) {
+  require is_within(bank, full)
+  claim count_in(bank) <= count_in(full)
+
+  if bank.size > 0 { holds_fewer(bank[..bank.size - 1], full[..full.size - 1]) }
 }

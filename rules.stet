@@ -1,0 +1,132 @@
+// The terms that the claims in report.stet use. They're written from the spec, and call none of the
+// code that they judge.
+
+import ./bucket { Bucket }
+import ./report { Delay }
+
+pub spec fn usable(sent: Bucket, received: Bucket) -> Bool {
+  sent.count == received.count and sent.check == received.check and sent.count != 0
+}
+
+// How many packets a bucket contributes to an estimate.
+pub spec fn support_in(sent: Bucket, received: Bucket) -> Int {
+  if usable(sent, received) { sent.count } else { 0 }
+}
+
+// How much delay a bucket contributes.
+pub spec fn delay_in(sent: Bucket, received: Bucket) -> Int {
+  if usable(sent, received) { received.time_sum - sent.time_sum } else { 0 }
+}
+
+pub spec fn count_in(bank: [Bucket]) -> Int { bank.sum(bucket => bucket.count) }
+
+pub spec fn is_delay(delay: Delay?, total: Int, packets: Int) -> Bool {
+  if delay is some(found) {
+    found.total == total and found.packets == packets
+  } else {
+    packets == 0
+  }
+}
+
+// A bank's delay is that of all its usable buckets, and of no others.
+pub spec fn is_bank_delay(delay: Delay?, sent: [Bucket], received: [Bucket]) -> Bool {
+  columns = range_list(0, sent.size)
+  sent.size == received.size
+    and is_delay(
+      delay,
+      columns.sum(c => delay_in(sent[c], received[c])),
+      columns.sum(c => support_in(sent[c], received[c])),
+    )
+}
+
+pub spec fn have_same_shape(sent: [List<Bucket>], received: [List<Bucket>]) -> Bool {
+  sent.size >= 1 and sent.size == received.size and every bank in 0..sent.size {
+    sent[bank].size == sent[0].size and received[bank].size == sent[0].size
+  }
+}
+
+pub spec fn usable_at(
+  sent: [List<Bucket>],
+  received: [List<Bucket>],
+  bank: Int,
+  column: Int,
+) -> Bool {
+  0 <= bank < sent.size
+    and bank < received.size
+    and 0 <= column < sent[bank].size
+    and column < received[bank].size
+    and usable(sent[bank][column], received[bank][column])
+}
+
+pub spec fn has_no_usable_bucket(sent: [List<Bucket>], received: [List<Bucket>]) -> Bool {
+  every bank in 0..sent.size {
+    every column in 0..sent[bank].size { not usable_at(sent, received, bank, column) }
+  }
+}
+
+// The support of a column's first usable bucket, looking from `bank` on, or 0 if it has none.
+pub spec fn column_support(
+  sent: [List<Bucket>],
+  received: [List<Bucket>],
+  column: Int,
+  bank: Int,
+) -> Int {
+  decreases sent.size - bank
+  claim result >= 0
+
+  if bank >= sent.size { return 0 }
+  if usable_at(sent, received, bank, column) { return sent[bank][column].count }
+  column_support(sent, received, column, bank + 1)
+}
+
+// The delay of that same bucket.
+pub spec fn column_delay(
+  sent: [List<Bucket>],
+  received: [List<Bucket>],
+  column: Int,
+  bank: Int,
+) -> Int {
+  decreases sent.size - bank
+
+  if bank >= sent.size { return 0 }
+  if usable_at(sent, received, bank, column) {
+    return delay_in(sent[bank][column], received[bank][column])
+  }
+
+  column_delay(sent, received, column, bank + 1)
+}
+
+// The combined delay is that of each column's first usable bucket, and of no others.
+pub spec fn is_combined_delay(
+  delay: Delay?,
+  sent: [List<Bucket>],
+  received: [List<Bucket>],
+) -> Bool {
+  if sent.size == 0 { return false }
+  columns = range_list(0, sent[0].size)
+  is_delay(
+    delay,
+    columns.sum(c => column_delay(sent, received, c, 0)),
+    columns.sum(c => column_support(sent, received, c, 0)),
+  )
+}
+
+// A bank like this can't overflow a report's totals.
+pub spec fn is_bounded(bank: [Bucket]) -> Bool {
+  count_in(bank) <= 1 << 56 and has_bounded_times(bank)
+}
+
+pub spec fn has_bounded_times(bank: [Bucket]) -> Bool {
+  every bucket in bank {
+    -bucket.count * (1 << 63) <= bucket.time_sum <= bucket.count * (1 << 63)
+  }
+}
+
+pub spec fn is_within(bank: [Bucket], full: [Bucket]) -> Bool {
+  bank.size == full.size
+    and every column in 0..bank.size { bank[column].count <= full[column].count }
+}
+
+pub spec fn are_sound(banks: [List<Bucket>]) -> Bool {
+  banks.size >= 1 and every bank in banks { is_bounded(bank) and is_within(bank, banks[0]) }
+}
