@@ -1,0 +1,209 @@
+// Laws about several calls. This file is only here for its proofs.
+
+import ./bucket { Bucket }
+import ./layout { Layout, check_of, column_of, hash_of }
+import ./report { compare }
+import ./rules {
+  are_sound, column_delay, column_support, count_in, delay_in, is_delay, support_in, usable_at,
+}
+import ./station { Packet, Station }
+import ./summary { Summary, summary_is_sound }
+
+// Nothing that a disagreeing bucket holds in its time sums, at either end, can change a delay.
+pub proof fn spoiled_buckets_are_ignored(
+  sent: Summary,
+  received: Summary,
+  other_sent: Summary,
+  other_received: Summary,
+) {
+  require received.layout == sent.layout, received.interval == sent.interval
+  require other_sent.layout == sent.layout, other_received.layout == sent.layout
+  require other_received.interval == other_sent.interval
+  require every b in 0..sent.banks.size {
+    every c in 0..sent.layout.buckets {
+      differ_only_if_spoiled(
+        sent.banks[b][c],
+        received.banks[b][c],
+        other_sent.banks[b][c],
+        other_received.banks[b][c],
+      )
+    }
+  }
+
+  claim if compare(sent, received) returns report
+      and compare(other_sent, other_received) returns other {
+    report.delay == other.delay
+      and every b in 0..sent.banks.size { report.banks[b].delay == other.banks[b].delay }
+  }
+
+  prove every c in 0..sent.layout.buckets {
+    every b in 0..=sent.banks.size {
+      column_delay(sent.banks, received.banks, c, b)
+          == column_delay(other_sent.banks, other_received.banks, c, b)
+        and column_support(sent.banks, received.banks, c, b)
+          == column_support(other_sent.banks, other_received.banks, c, b)
+    }
+  }
+
+  spec columns = range_list(0, sent.layout.buckets)
+  prove columns.sum(c => column_delay(sent.banks, received.banks, c, 0))
+    == columns.sum(c => column_delay(other_sent.banks, other_received.banks, c, 0))
+  prove columns.sum(c => column_support(sent.banks, received.banks, c, 0))
+    == columns.sum(c => column_support(other_sent.banks, other_received.banks, c, 0))
+  prove every b in 0..sent.banks.size {
+    columns.sum(c => delay_in(sent.banks[b][c], received.banks[b][c]))
+      == columns.sum(c => delay_in(other_sent.banks[b][c], other_received.banks[b][c]))
+  }
+
+  prove every b in 0..sent.banks.size {
+    columns.sum(c => support_in(sent.banks[b][c], received.banks[b][c]))
+      == columns.sum(c => support_in(other_sent.banks[b][c], other_received.banks[b][c]))
+  }
+}
+
+spec fn disagree(a: Bucket, b: Bucket) -> Bool { a.count != b.count or a.check != b.check }
+
+spec fn differ_only_if_spoiled(
+  sent: Bucket,
+  received: Bucket,
+  other_sent: Bucket,
+  other_received: Bucket,
+) -> Bool {
+  (sent == other_sent and received == other_received)
+    or (disagree(sent, received) and disagree(other_sent, other_received))
+}
+
+// With no loss, the full bank gives the exact total delay, in whatever order the packets arrived.
+pub proof fn no_loss_is_exact(
+  sent: Summary,
+  received: Summary,
+  departures: [Packet],
+  arrivals: [Packet],
+) {
+  require received.layout == sent.layout, received.interval == sent.interval
+  require full_bank_holds(sent, departures), full_bank_holds(received, arrivals)
+  require is_permutation(ids_of(departures), ids_of(arrivals))
+
+  spec total = arrivals.sum(packet => packet.time) - departures.sum(packet => packet.time)
+  claim if compare(sent, received) returns report {
+    is_delay(report.banks[0].delay, total, departures.size)
+      and is_delay(report.delay, total, departures.size)
+      and report.lost() == 0
+  }
+
+  spec layout = sent.layout
+  spec columns = range_list(0, layout.buckets)
+  spec here = sent.banks[0]
+  spec there = received.banks[0]
+  prove every c in 0..layout.buckets {
+    here[c].count == there[c].count and here[c].check == there[c].check
+  } by {
+    order_is_ignored(layout, c, ids_of(departures), ids_of(arrivals))
+  }
+
+  summary_is_sound(sent)
+  summary_is_sound(received)
+  prove every c in 0..layout.buckets {
+    support_in(here[c], there[c]) == count_at(layout, c, ids_of(departures))
+      and delay_in(here[c], there[c])
+        == time_at(layout, c, arrivals) - time_at(layout, c, departures)
+  }
+
+  prove every c in 0..layout.buckets {
+    column_support(sent.banks, received.banks, c, 0) == support_in(here[c], there[c])
+      and column_delay(sent.banks, received.banks, c, 0) == delay_in(here[c], there[c])
+  } by {
+    if here[c].count == 0 { empty_column_adds_nothing(sent.banks, received.banks, c, 0) }
+  }
+
+  columns_cover_all(layout, departures)
+  columns_cover_all(layout, arrivals)
+  prove columns.sum(c => support_in(here[c], there[c])) == departures.size
+  prove columns.sum(c => delay_in(here[c], there[c])) == total
+  prove columns.sum(c => column_support(sent.banks, received.banks, c, 0)) == departures.size
+  prove columns.sum(c => column_delay(sent.banks, received.banks, c, 0)) == total
+  prove count_in(here) == count_in(there)
+}
+
+proof fn order_is_ignored(layout: Layout, column: Int, ids: [u64], shuffled: [u64]) {
+  require is_permutation(ids, shuffled)
+  claim count_at(layout, column, ids) == count_at(layout, column, shuffled)
+  claim check_at(layout, column, ids) == check_at(layout, column, shuffled)
+}
+
+proof fn empty_column_adds_nothing(
+  sent: [List<Bucket>],
+  received: [List<Bucket>],
+  column: Int,
+  bank: Int,
+) {
+  require are_sound(sent), 0 <= column < sent[0].size, sent[0][column].count == 0, bank >= 0
+  decreases sent.size - bank
+  claim column_support(sent, received, column, bank) == 0
+  claim column_delay(sent, received, column, bank) == 0
+
+  if bank < sent.size { empty_column_adds_nothing(sent, received, column, bank + 1) }
+}
+
+// Every packet is in just one column.
+proof fn columns_cover_all(layout: Layout, packets: [Packet]) {
+  spec columns = range_list(0, layout.buckets)
+  claim columns.sum(c => count_at(layout, c, ids_of(packets))) == packets.size
+  claim columns.sum(c => time_at(layout, c, packets)) == packets.sum(packet => packet.time)
+
+  if packets.last() is some(last) {
+    earlier = packets[..packets.size - 1]
+    columns_cover_all(layout, earlier)
+    prove ids_of(packets) == ids_of(earlier) + [last.id]
+    at = column_for(layout, last.id)
+    sum_differs_at(
+      columns,
+      at,
+      c => count_at(layout, c, ids_of(packets)),
+      c => count_at(layout, c, ids_of(earlier)),
+    )
+    sum_differs_at(columns, at, c => time_at(layout, c, packets), c => time_at(layout, c, earlier))
+  }
+}
+
+spec fn ids_of(packets: [Packet]) -> [u64] { packets.map(packet => packet.id) }
+
+spec fn column_for(layout: Layout, id: u64) -> Int {
+  claim 0 <= result < layout.buckets
+
+  column_of(hash_of(id, layout.key()), u32(layout.buckets))
+}
+
+spec fn count_at(layout: Layout, column: Int, ids: [u64]) -> Int {
+  ids.sum(id => if column_for(layout, id) == column { 1 } else { 0 })
+}
+
+spec fn check_at(layout: Layout, column: Int, ids: [u64]) -> Int {
+  ids.sum(id => if column_for(layout, id) == column {
+    Int(check_of(hash_of(id, layout.key())))
+  } else {
+    0
+  })
+}
+
+spec fn time_at(layout: Layout, column: Int, packets: [Packet]) -> Int {
+  packets.sum(packet => if column_for(layout, packet.id) == column { packet.time } else { 0 })
+}
+
+// Each bucket of the full bank has the count, time sum and check value of its column's packets.
+spec fn full_bank_holds(summary: Summary, packets: [Packet]) -> Bool {
+  every column, bucket in summary.banks[0] {
+    bucket.count == count_at(summary.layout, column, ids_of(packets))
+      and bucket.time_sum == time_at(summary.layout, column, packets)
+      and bucket.check == check_at(summary.layout, column, ids_of(packets)) % (1 << 64)
+  }
+}
+
+// The laws above take this for granted of a station.
+pub fn summarize(layout: Layout, packets: [Packet]) -> Summary {
+  tested claim full_bank_holds(result, packets)
+
+  var station = Station.new(layout)
+  station.record_all(packets)
+  station.summary()
+}
