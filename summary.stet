@@ -71,12 +71,16 @@ DecodeError is Shown {
 // Returns the summary in Stet's binary format, followed by its little-endian CRC-32C. The checksum
 // is needed because nothing else would reveal a damaged time sum.
 pub fn Summary.encode(self) -> List<u8> {
+  claim Summary.decode(result) == self
+
   var encoded = bytes.encode(self)
   encoded.put_le32(crc.crc32c(0, encoded))
   encoded
 }
 
 pub fn Summary.decode(encoded: [u8]) -> Summary fails DecodeError {
+  claim never panics
+
   if encoded.size < checksum_size { fail :bad_checksum }
   body = encoded[..encoded.size - checksum_size]
   if encoded.load_le32(body.size) != crc.crc32c(0, body) { fail :bad_checksum }
