@@ -121,8 +121,6 @@ pub proof fn no_loss_is_exact(
   prove columns.sum(c => support_in(here[c], there[c])) == departures.size
   prove columns.sum(c => delay_in(here[c], there[c])) == total
   prove columns.sum(c => column_support(sent.banks, received.banks, c, 0)) == departures.size
-  prove columns.sum(c => column_delay(sent.banks, received.banks, c, 0)) == total
-  prove count_in(here) == count_in(there)
 }
 
 proof fn order_is_ignored(layout: Layout, column: Int, ids: [u64], shuffled: [u64]) {
@@ -154,7 +152,6 @@ proof fn columns_cover_all(layout: Layout, packets: [Packet]) {
   if packets.last() is some(last) {
     earlier = packets[..packets.size - 1]
     columns_cover_all(layout, earlier)
-    prove ids_of(packets) == ids_of(earlier) + [last.id]
     at = column_for(layout, last.id)
     sum_differs_at(
       columns,

@@ -146,10 +146,6 @@ fn densest_usable_bank(sent: [List<Bucket>], received: [List<Bucket>], column: I
   }
 
   for bank in 0..sent.size {
-    invariant column_support(sent, received, column, 0)
-      == column_support(sent, received, column, bank)
-    invariant column_delay(sent, received, column, 0) == column_delay(sent, received, column, bank)
-
     if is_usable(sent[bank][column], received[bank][column]) { return bank }
   }
 

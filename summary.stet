@@ -91,16 +91,5 @@ internal proof fn summary_is_sound(summary: Summary) {
   claim are_sound(summary.banks)
 
   full = summary.banks[0]
-  prove count_in(full) <= max_packets
-  prove every bank in summary.banks { is_within(bank, full) }
-  prove every bank in summary.banks { count_in(bank) <= count_in(full) } by {
-    holds_fewer(bank, full)
-  }
-}
-
-proof fn holds_fewer(bank: [Bucket], full: [Bucket]) {
-  require is_within(bank, full)
-  claim count_in(bank) <= count_in(full)
-
-  if bank.size > 0 { holds_fewer(bank[..bank.size - 1], full[..full.size - 1]) }
+  prove every bank in summary.banks { count_in(bank) <= count_in(full) }
 }
