@@ -55,7 +55,7 @@ bench/main.stet, which is built the same way, records one second of a full 100 G
 
 ## What's proved
 - A bucket whose counts or check values disagree never contributes to a delay, whether a bank's or the combined one.
-- With no loss, the full bank and the combined delay are the exact total, in whatever order the packets arrived. This assumes that each station's full bank holds its packets' counts and sums, which is only tested.
+- When the packets that arrive are just those that were sent, the full bank and the combined delay are the exact total, in whatever order they arrived. This assumes that each station's full bank holds its packets' counts and sums, which is only tested.
 - There's no estimate exactly when no bucket is usable.
 - The support is never more than the count of packets sent, or of those received.
 - `sent` and `received` are the full banks' counts, however many buckets are spoiled.

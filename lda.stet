@@ -26,5 +26,7 @@ pub type Report = report.Report
 
 // Measures the cable from the summaries of the same interval at its two ends.
 pub fn compare(sent: Summary, received: Summary) -> Report fails Mismatch {
+  claim same as report.compare
+
   report.compare(sent, received)
 }

@@ -196,7 +196,7 @@ spec fn full_bank_holds(summary: Summary, packets: [Packet]) -> Bool {
   }
 }
 
-// The laws above take this for granted of a station.
+// `no_loss_is_exact` takes this for granted of a station.
 pub fn summarize(layout: Layout, packets: [Packet]) -> Summary {
   tested claim full_bank_holds(result, packets)
 

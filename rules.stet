@@ -1,4 +1,4 @@
-// The terms that the claims in report.stet use. They're written from the spec, and call none of the
+// The terms that the package's claims use. They're written from the spec, and call none of the
 // code that they judge.
 
 import ./bucket { Bucket }
