@@ -34,11 +34,15 @@ fn plain_scramble(bits: u64) -> u64 {
 
 fn plain_hash(layout: Layout, id: u64) -> u64 { plain_scramble(id ^ plain_scramble(layout.seed)) }
 
+pub fn plain_column(layout: Layout, id: u64) -> Int {
+  Int(i128(plain_hash(layout, id)) / (1 << 32) * layout.buckets / (1 << 32))
+}
+
 // Returns the packets that belong in one bucket.
 pub fn packets_in(layout: Layout, bank: Int, column: Int, packets: [Packet]) -> List<Packet> {
   packets.filter(packet => {
-    hash = i128(plain_hash(layout, packet.id))
-    hash % layout.one_in[bank] == 0 and hash / (1 << 32) * layout.buckets / (1 << 32) == column
+    i128(plain_hash(layout, packet.id)) % layout.one_in[bank] == 0
+      and plain_column(layout, packet.id) == column
   })
 }
 

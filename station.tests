@@ -1,4 +1,4 @@
-import ./model { SmallLayout, plain_bucket, summary_of }
+import ./model { SmallLayout, plain_bucket, plain_column, summary_of }
 
 fn expect_plain_buckets(layout: Layout, packets: [Packet]) {
   summary = summary_of(layout, packets)
@@ -61,4 +61,29 @@ test "batches that end near the edge of a block" {
   var station = Station.new(layout)
   station.record_all(packets)
   expect station.summary() == summary_of(layout, packets)
+}
+
+// Generated layouts are narrow, so they'd miss a column that's cut down to 16 bits.
+test "a wide layout is used to its full width, by single packets and by batches" {
+  layout = Layout.new(each(65_537, 150_001), [1, 2], seed: 5)
+  packets = List.filled_by(2 * block_size + 9, n => Packet { id: u64(n), time: n })
+  var station = Station.new(layout)
+  station.record_all(packets)
+  summary = station.summary()
+  expect summary == summary_of(layout, packets) and summary.packets() == packets.size
+  for packet in packets {
+    column = plain_column(layout, packet.id)
+    for bank in 0..layout.bank_count() {
+      expect summary.banks[bank][column] == plain_bucket(layout, bank, column, packets)
+    }
+  }
+}
+
+test "a layout with every possible bank" {
+  layout = Layout.new(2, List.filled_by(33, bank => 1 << bank))
+  packets = List.filled_by(5 * block_size, n => Packet { id: u64(n), time: n })
+  var station = Station.new(layout)
+  station.record_all(packets)
+  expect station.summary() == summary_of(layout, packets)
+  expect_plain_buckets(layout, packets)
 }

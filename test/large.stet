@@ -23,8 +23,7 @@ fn measure(layout: Layout, lost_per_batch: Size) -> Report {
   lda.compare(Summary.decode(sender.summary().encode()), receiver.summary())
 }
 
-fn main() {
-  layout = Layout.new(buckets: 65_536)
+fn check_cables(layout: Layout) {
   clean = measure(layout, 0)
   if clean.lost() != 0
       or clean.banks[0].delay != Delay { total: 1500 * packet_count, packets: packet_count } {
@@ -36,4 +35,11 @@ fn main() {
   if lossy.lost() != packet_count / 10 or delay.total != 1500 * delay.packets {
     panic("a lossy cable was measured wrongly")
   }
+}
+
+fn main() {
+  check_cables(Layout.new(buckets: 65_536))
+
+  // The two ends record in different ways, so they only agree if both use all of these columns.
+  check_cables(Layout.new(buckets: 2_000_003, one_in: [1, 8]))
 }
