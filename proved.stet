@@ -1,10 +1,12 @@
 // Laws about several calls. This file is only here for its proofs.
 
+import crc
 import ./bucket { Bucket }
 import ./layout { Layout, check_of, column_of, hash_of }
 import ./report { compare }
 import ./rules {
-  are_sound, column_delay, column_support, count_in, delay_in, is_delay, support_in, usable_at,
+  are_sound, column_delay, column_support, count_in, delay_in, has_right_checksum, is_delay,
+  support_in, usable_at,
 }
 import ./station { Packet, Station }
 import ./summary { Summary, summary_is_sound }
@@ -71,6 +73,31 @@ spec fn differ_only_if_spoiled(
 ) -> Bool {
   (sent == other_sent and received == other_received)
     or (disagree(sent, received) and disagree(other_sent, other_received))
+}
+
+// A summary of any size is refused if any one of its bytes is changed on the way.
+pub proof fn a_changed_byte_is_refused(summary: Summary, damaged: [u8], at: Int, byte: u8) {
+  spec encoded = summary.encode()
+  claim if 0 <= at < encoded.size
+      and byte != encoded[at]
+      and damaged == encoded.with_item_at(at, byte) {
+    Summary.decode(damaged) fails :bad_checksum
+  } by {
+    checksum_shows_change(encoded, at, byte)
+  }
+}
+
+proof fn checksum_shows_change(encoded: [u8], at: Int, byte: u8) {
+  require has_right_checksum(encoded), 0 <= at < encoded.size, byte != encoded[at]
+  claim not has_right_checksum(encoded.with_item_at(at, byte))
+
+  spec end = encoded.size - 4
+  if at < end {
+    crc.crc32c_shows_change(0, encoded[..end], at, byte)
+    prove encoded.with_item_at(at, byte)[..end] == encoded[..end].with_item_at(at, byte)
+  } else {
+    prove encoded.with_item_at(at, byte)[..end] == encoded[..end]
+  }
 }
 
 // With no loss, the full bank gives the exact total delay, in whatever order the packets arrived.

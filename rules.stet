@@ -1,6 +1,7 @@
 // The terms that the package's claims use. They're written from the spec, and call none of the
 // code that they judge.
 
+import crc
 import ./bucket { Bucket }
 import ./report { Delay }
 
@@ -129,4 +130,10 @@ pub spec fn is_within(bank: [Bucket], full: [Bucket]) -> Bool {
 
 pub spec fn are_sound(banks: [List<Bucket>]) -> Bool {
   banks.size >= 1 and every bank in banks { is_bounded(bank) and is_within(bank, banks[0]) }
+}
+
+// The last four bytes are the little-endian CRC-32C of all the others.
+pub spec fn has_right_checksum(encoded: [u8]) -> Bool {
+  end = encoded.size - 4
+  end >= 0 and encoded.le32(end) == crc.crc32c_of(0, encoded[..end])
 }

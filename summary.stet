@@ -4,7 +4,7 @@ import bytes { Bytes }
 import crc
 import ./bucket { Bucket }
 import ./layout { Layout }
-import ./rules { are_sound, count_in, has_bounded_times, is_within }
+import ./rules { are_sound, count_in, has_bounded_times, has_right_checksum, is_within }
 
 // The most that a Size can count.
 const max_packets = 1 << 56
@@ -72,6 +72,7 @@ DecodeError is Shown {
 // is needed because nothing else would reveal a damaged time sum.
 pub fn Summary.encode(self) -> List<u8> {
   claim Summary.decode(result) == self
+  claim has_right_checksum(result)
 
   var encoded = bytes.encode(self)
   encoded.put_le32(crc.crc32c(0, encoded))
@@ -80,6 +81,8 @@ pub fn Summary.encode(self) -> List<u8> {
 
 pub fn Summary.decode(encoded: [u8]) -> Summary fails DecodeError {
   claim never panics
+  claim if not has_right_checksum(encoded) { fails :bad_checksum }
+  claim if has_right_checksum(encoded) { succeeds or fails :invalid_summary }
 
   if encoded.size < checksum_size { fail :bad_checksum }
   body = encoded[..encoded.size - checksum_size]

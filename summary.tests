@@ -25,6 +25,21 @@ test "any flipped bit is refused" {
   }
 }
 
+// The times are real ones, so that the encodings are as long as a busy cable's.
+test "damage anywhere in a full-sized summary is refused" {
+  packets = List.filled_by(5000, n => Packet { id: u64(n), time: 1_800_000_000_000_000_000 + n })
+  summary = summary_of(Layout.new(each(256, 4096), [1, 2, 4, 8, 16]), packets)
+  encoded = summary.encode()
+  expect encoded.size > 20_000 and Summary.decode(encoded) == summary
+  for part in 0..=16 {
+    at = (encoded.size - 1) * part / 16
+    var damaged = copy encoded
+    damaged[at] ^= u8(1) << (part % 8)
+    expect Summary.decode(damaged) fails :bad_checksum
+    expect Summary.decode(encoded[..at]) fails :bad_checksum
+  }
+}
+
 test "input that's cut short or too long is refused" {
   encoded = sample().encode()
   for size in 0..encoded.size { expect Summary.decode(encoded[..size]) fails :bad_checksum }
