@@ -5,8 +5,8 @@ import ./bucket { Bucket }
 import ./layout { Layout, check_of, column_of, hash_of }
 import ./report { compare }
 import ./rules {
-  are_sound, column_delay, column_support, count_in, delay_in, has_right_checksum, is_delay,
-  support_in, usable_at,
+  are_sound, column_delay, column_support, count_in, delay_in, disagree, has_right_checksum,
+  is_delay, support_in, usable_at,
 }
 import ./station { Packet, Station }
 import ./summary { Summary, summary_is_sound }
@@ -62,8 +62,6 @@ pub proof fn spoiled_buckets_are_ignored(
       == columns.sum(c => support_in(other_sent.banks[b][c], other_received.banks[b][c]))
   }
 }
-
-spec fn disagree(a: Bucket, b: Bucket) -> Bool { a.count != b.count or a.check != b.check }
 
 spec fn differ_only_if_spoiled(
   sent: Bucket,

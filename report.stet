@@ -2,15 +2,20 @@
 
 import ./bucket { Bucket }
 import ./rules {
-  are_sound, is_bounded, column_delay, column_support, count_in, delay_in, has_no_usable_bucket,
-  have_same_shape, is_bank_delay, is_combined_delay, support_in, usable_at,
+  are_sound, is_bounded, column_delay, column_support, count_in, counts_buckets, delay_in, disagree,
+  has_no_usable_bucket, have_same_shape, is_bank_delay, is_combined_delay, support_in, usable,
+  usable_at,
 }
 import ./summary { Summary, summary_is_sound }
 
 // The total delay of some packets, in the unit of their times, and how many they are.
 pub data Delay { total: i128, packets: Int } where packets > 0
 
-pub fn Delay.average(self) -> F64 { F64(@total) / F64(@packets) }
+pub fn Delay.average(self) -> F64 {
+  claim identical(result, F64(@total) / F64(@packets))
+
+  F64(@total) / F64(@packets)
+}
 
 // What one bank shows by itself. A bucket that's empty at both ends is neither usable nor spoiled.
 pub data BankReport { one_in: Int, usable_buckets: Int, spoiled_buckets: Int, delay: Delay? }
@@ -20,10 +25,17 @@ pub data BankReport { one_in: Int, usable_buckets: Int, spoiled_buckets: Int, de
 pub data Report { sent: Size, received: Size, delay: Delay?, banks: List<BankReport> }
 
 // Returns the net loss, which is negative if duplicates and strays outnumber the lost packets.
-pub fn Report.lost(self) -> Int { @sent - @received }
+pub fn Report.lost(self) -> Int {
+  claim @received + result == @sent
+
+  @sent - @received
+}
 
 // Returns the net loss as a fraction of what was sent, or none if nothing was.
 pub fn Report.loss_rate(self) -> F64? {
+  claim (result is none) == (@sent == 0)
+  claim if result is some(rate) { identical(rate, F64(@sent - @received) / F64(@sent)) }
+
   if @sent == 0 { none } else { F64(@lost()) / F64(@sent) }
 }
 
@@ -41,11 +53,15 @@ Mismatch is Shown {
 pub fn compare(sent: Summary, received: Summary) -> Report fails Mismatch {
   claim never panics
   claim succeeds == (sent.layout == received.layout and sent.interval == received.interval)
+  claim if fails :different_layouts { sent.layout != received.layout }
+  claim if fails :different_intervals { sent.interval != received.interval }
   claim if succeeds { result.sent == count_in(sent.banks[0]) }
   claim if succeeds { result.received == count_in(received.banks[0]) }
   claim if succeeds {
     result.banks.size == sent.banks.size and every bank in 0..sent.banks.size {
       is_bank_delay(result.banks[bank].delay, sent.banks[bank], received.banks[bank])
+        and counts_buckets(result.banks[bank], sent.banks[bank], received.banks[bank])
+        and result.banks[bank].one_in == sent.layout.one_in[bank]
     }
   }
 
@@ -81,11 +97,14 @@ fn bank_report(one_in: Int, sent: [Bucket], received: [Bucket]) -> BankReport {
   proved require sent.size == received.size, is_bounded(sent), is_bounded(received)
   claim never panics
   claim is_bank_delay(result.delay, sent, received)
+  claim counts_buckets(result, sent, received) and result.one_in == one_in
 
   var usable_buckets = 0, spoiled_buckets = 0, total = i128(0), packets = 0
   for column, bucket in sent {
     invariant total == range_list(0, column).sum(c => delay_in(sent[c], received[c]))
     invariant packets == range_list(0, column).sum(c => support_in(sent[c], received[c]))
+    invariant usable_buckets == range_list(0, column).count(c => usable(sent[c], received[c]))
+    invariant spoiled_buckets == range_list(0, column).count(c => disagree(sent[c], received[c]))
     invariant 0 <= packets <= count_in(sent[..column])
     invariant -packets * (1 << 64) <= total <= packets * (1 << 64)
 

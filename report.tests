@@ -20,6 +20,27 @@ test "a measurement, worked by hand" {
   expect report.delay?.average() == 12.5
 }
 
+test "a receiver whose clock is behind gives a negative average" {
+  sent = [Packet { id: 1, time: 100 }, Packet { id: 2, time: 110 }]
+  received = [Packet { id: 1, time: 70 }, Packet { id: 2, time: 115 }]
+  report = measure(Layout.new(), sent, received)
+  expect report.delay == Delay { total: -25, packets: 2 }
+  expect report.delay?.average() == -12.5
+}
+
+test "the average keeps its sign and its size at the extremes" {
+  sign = each(-1, 0, 1)
+  expect Delay { total: sign, packets: 1 << 56 }.average() == F64(sign) / F64(1 << 56)
+  expect Delay { total: sign * (i128(3) << 100), packets: 1 << 50 }.average()
+    == F64(sign * (3 << 50))
+}
+
+// The prover can't follow an i128 into a float, so this isn't a claim.
+test "the average has the sign of the total" (delay: Delay) {
+  average = delay.average()
+  expect (average < 0.0) == (delay.total < 0) and (average > 0.0) == (delay.total > 0)
+}
+
 data Trip { id: u64, sent_at: Int, received_at: Int }
 
 test "with no loss the total is exact, in any order" (

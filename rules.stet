@@ -3,11 +3,13 @@
 
 import crc
 import ./bucket { Bucket }
-import ./report { Delay }
+import ./report { BankReport, Delay }
 
 pub spec fn usable(sent: Bucket, received: Bucket) -> Bool {
   sent.count == received.count and sent.check == received.check and sent.count != 0
 }
+
+pub spec fn disagree(a: Bucket, b: Bucket) -> Bool { a.count != b.count or a.check != b.check }
 
 // How many packets a bucket contributes to an estimate.
 pub spec fn support_in(sent: Bucket, received: Bucket) -> Int {
@@ -38,6 +40,13 @@ pub spec fn is_bank_delay(delay: Delay?, sent: [Bucket], received: [Bucket]) -> 
       columns.sum(c => delay_in(sent[c], received[c])),
       columns.sum(c => support_in(sent[c], received[c])),
     )
+}
+
+pub spec fn counts_buckets(report: BankReport, sent: [Bucket], received: [Bucket]) -> Bool {
+  columns = range_list(0, sent.size)
+  sent.size == received.size
+    and report.usable_buckets == columns.count(c => usable(sent[c], received[c]))
+    and report.spoiled_buckets == columns.count(c => disagree(sent[c], received[c]))
 }
 
 pub spec fn have_same_shape(sent: [List<Bucket>], received: [List<Bucket>]) -> Bool {
