@@ -3,6 +3,8 @@
 // Both ends of a cable have to place a packet alike, so a change to any function of the hash makes
 // this version's tables incomparable with earlier ones.
 
+part proofs/layout
+
 import bytes { Bytes }
 
 // The high half of a packet's hash chooses its column, and the low half decides which banks sample

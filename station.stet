@@ -5,8 +5,14 @@
 // bank's bucket is then the sum of its own cell and those of the sparser banks in its column, which
 // `summary` works out once for the whole interval.
 
+part proofs/station
+
 import ./bucket { Bucket }
-import ./layout { Layout, check_of, column_of, hash_of }
+import ./layout { Layout, check_of, column_of, hash_of, sparsest_bank_is_last_to_sample }
+import ./placement {
+  bank_holds, belongs_in, column_for, hash_for, holds, is_sampled, packets_in, summarizes,
+  total_check, total_time,
+}
 import ./summary { Summary }
 
 // How many packets `record_all` hashes side by side.
@@ -24,10 +30,19 @@ pub type Station {
   row_starts: [Size; 65],
   // A row for each bank, with a cell for each column.
   cells: List<Bucket>,
+  // Every packet that it has recorded. This is only for claims, and is never stored.
+  pub readonly recorded: ProofOnly<List<Packet>>,
 }
+  claim @key == @layout.key()
+  claim every zeros in 0..65 {
+    @row_starts[zeros] == @layout.sparsest_bank(zeros) * @layout.buckets
+  }
+  claim cells_hold(@cells, @layout, @recorded)
 
 // Returns a station that has recorded nothing. `interval` numbers the period that it measures.
 pub fn Station.new(take layout: Layout, interval: u64 = 0) -> Station {
+  claim result.layout == layout and result.interval == interval and result.recorded.is_empty()
+
   var row_starts: [Size; 65] = [0; 65]
   for zeros in 0..65 {
     row_starts[zeros] = layout.sparsest_bank(zeros) * layout.buckets
@@ -35,31 +50,46 @@ pub fn Station.new(take layout: Layout, interval: u64 = 0) -> Station {
 
   cells = List.filled(layout.bank_count() * layout.buckets, Bucket {})
   key = layout.key()
-  Station { layout, interval, key, row_starts, cells }
+  Station { layout, interval, key, row_starts, cells, recorded: proof_only([]) }
 }
 
 pub fn Station.record(edit self, packet: Packet) {
   claim never allocates
+  claim @recorded == old @recorded + [packet]
+  claim @layout == old @layout and @interval == old @interval
 
   hash = hash_of(packet.id, @key)
   column = column_of(hash, u32(@layout.buckets))
   @cells[@row_starts[hash.trailing_zeros()] + column].add(packet.time, check_of(hash))
+  proof cells_hold_one_more(old @cells, @cells, @layout, @recorded, packet)
+  @recorded = proof_only(@recorded + [packet])
 }
 
 // Does what calling `record` for each packet does, but faster.
 pub simd fn Station.record_all(edit self, packets: [Packet]) {
   claim never allocates
+  claim @recorded == old @recorded + packets
+  claim @layout == old @layout and @interval == old @interval
 
   key = @key
   buckets = u32(@layout.buckets)
   var hashes = [u64(0); block_size], checks = [u64(0); block_size], columns = [0; block_size]
   var at: Size = 0
   while at + block_size <= packets.size {
+    invariant at <= packets.size and @recorded == old @recorded + packets[..at]
+    invariant cells_hold(@cells, @layout, @recorded)
+
     block = packets[at..at + block_size]
 
     // The hashing has a loop of its own so that it can be vectorized. The updates can't be, since
     // two packets may share a cell.
     for k in 0..block_size {
+      invariant every i in 0..k {
+        hashes[i] == hash_for(@layout, block[i].id)
+          and checks[i] == check_of(hashes[i])
+          and columns[i] == column_for(@layout, block[i].id)
+      }
+
       hash = hash_of(block[k].id, key)
       hashes[k] = hash
       checks[k] = check_of(hash)
@@ -67,7 +97,13 @@ pub simd fn Station.record_all(edit self, packets: [Packet]) {
     }
 
     for k in 0..block_size {
+      invariant @recorded == old @recorded + packets[..at + k]
+      invariant cells_hold(@cells, @layout, @recorded)
+
+      spec before = @cells
       @cells[@row_starts[hashes[k].trailing_zeros()] + columns[k]].add(block[k].time, checks[k])
+      proof cells_hold_one_more(before, @cells, @layout, @recorded, block[k])
+      @recorded = proof_only(@recorded + [block[k]])
     }
 
     at += block_size
@@ -78,10 +114,32 @@ pub simd fn Station.record_all(edit self, packets: [Packet]) {
 
 // Returns the banks as they are now. The station can go on recording.
 pub fn Station.summary(self) -> Summary {
+  claim summarizes(result, @recorded)
+  claim result.layout == @layout and result.interval == @interval
+
   width = @layout.buckets
   var banks = List<List<Bucket>>(), running = List.filled(width, Bucket {})
   for bank in reverse 0..@layout.bank_count() {
-    for column in 0..width { running[column].absorb(@cells[bank * width + column]) }
+    invariant bank_holds(running, @layout, bank, @recorded)
+    invariant banks.size == @layout.bank_count() - bank
+    invariant every i, done in banks {
+      bank_holds(done, @layout, @layout.bank_count() - 1 - i, @recorded)
+    }
+
+    for column in 0..width {
+      invariant running.size == width
+      invariant every c in 0..column {
+        holds(running[c], @layout, packets_in(@layout, bank, c, @recorded))
+      }
+
+      invariant every c in column..width {
+        holds(running[c], @layout, packets_in(@layout, bank + 1, c, @recorded))
+      }
+
+      proof bucket_is_cell_and_sparser(@layout, bank, column, @recorded)
+      running[column].absorb(@cells[bank * width + column])
+    }
+
     banks.push(running)
   }
 
