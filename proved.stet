@@ -1,9 +1,13 @@
 // Laws about several calls. This file is only here for its proofs.
 
 import crc
+import ./lda
 import ./bucket { Bucket }
-import ./layout { Layout, check_of, column_of, hash_of }
-import ./report { compare }
+import ./layout { Layout, check_of }
+import ./placement {
+  belongs_in, column_for, hash_for, holds, packets_in, summarizes, total_check, total_time,
+}
+import ./report { Report, compare }
 import ./rules {
   are_sound, column_delay, column_support, count_in, delay_in, disagree, has_right_checksum,
   is_delay, support_in, usable_at,
@@ -106,10 +110,10 @@ pub proof fn no_loss_is_exact(
   arrivals: [Packet],
 ) {
   require received.layout == sent.layout, received.interval == sent.interval
-  require full_bank_holds(sent, departures), full_bank_holds(received, arrivals)
+  require summarizes(sent, departures), summarizes(received, arrivals)
   require is_permutation(ids_of(departures), ids_of(arrivals))
 
-  spec total = arrivals.sum(packet => packet.time) - departures.sum(packet => packet.time)
+  spec total = total_time(arrivals) - total_time(departures)
   claim if compare(sent, received) returns report {
     is_delay(report.banks[0].delay, total, departures.size)
       and is_delay(report.delay, total, departures.size)
@@ -123,15 +127,16 @@ pub proof fn no_loss_is_exact(
   prove every c in 0..layout.buckets {
     here[c].count == there[c].count and here[c].check == there[c].check
   } by {
-    order_is_ignored(layout, c, ids_of(departures), ids_of(arrivals))
+    order_is_ignored(layout, 0, c, departures, arrivals)
   }
 
   summary_is_sound(sent)
   summary_is_sound(received)
   prove every c in 0..layout.buckets {
-    support_in(here[c], there[c]) == count_at(layout, c, ids_of(departures))
+    support_in(here[c], there[c]) == packets_in(layout, 0, c, departures).size
       and delay_in(here[c], there[c])
-        == time_at(layout, c, arrivals) - time_at(layout, c, departures)
+        == total_time(packets_in(layout, 0, c, arrivals))
+          - total_time(packets_in(layout, 0, c, departures))
   }
 
   prove every c in 0..layout.buckets {
@@ -148,10 +153,29 @@ pub proof fn no_loss_is_exact(
   prove columns.sum(c => column_support(sent.banks, received.banks, c, 0)) == departures.size
 }
 
-proof fn order_is_ignored(layout: Layout, column: Int, ids: [u64], shuffled: [u64]) {
-  require is_permutation(ids, shuffled)
-  claim count_at(layout, column, ids) == count_at(layout, column, shuffled)
-  claim check_at(layout, column, ids) == check_at(layout, column, shuffled)
+proof fn order_is_ignored(
+  layout: Layout,
+  bank: Int,
+  column: Int,
+  packets: [Packet],
+  shuffled: [Packet],
+) {
+  require is_permutation(ids_of(packets), ids_of(shuffled))
+
+  spec here = packets_in(layout, bank, column, packets)
+  spec there = packets_in(layout, bank, column, shuffled)
+  claim here.size == there.size and total_check(layout, here) == total_check(layout, there)
+
+  only_ids_matter(layout, bank, column, packets)
+  only_ids_matter(layout, bank, column, shuffled)
+}
+
+proof fn only_ids_matter(layout: Layout, bank: Int, column: Int, packets: [Packet]) {
+  spec inside = packets_in(layout, bank, column, packets)
+  claim inside.size == ids_of(packets).count(id => belongs_in(layout, bank, column, id))
+  claim total_check(layout, inside) == ids_of(packets).sum(id => {
+    if belongs_in(layout, bank, column, id) { Int(check_of(hash_for(layout, id))) } else { 0 }
+  })
 }
 
 proof fn empty_column_adds_nothing(
@@ -168,64 +192,67 @@ proof fn empty_column_adds_nothing(
   if bank < sent.size { empty_column_adds_nothing(sent, received, column, bank + 1) }
 }
 
-// Every packet is in just one column.
+// Every packet is in just one of the full bank's buckets.
 proof fn columns_cover_all(layout: Layout, packets: [Packet]) {
   spec columns = range_list(0, layout.buckets)
-  claim columns.sum(c => count_at(layout, c, ids_of(packets))) == packets.size
-  claim columns.sum(c => time_at(layout, c, packets)) == packets.sum(packet => packet.time)
+  claim columns.sum(c => packets_in(layout, 0, c, packets).size) == packets.size
+  claim columns.sum(c => total_time(packets_in(layout, 0, c, packets))) == total_time(packets)
 
   if packets.last() is some(last) {
     earlier = packets[..packets.size - 1]
     columns_cover_all(layout, earlier)
     at = column_for(layout, last.id)
+    prove every c in 0..layout.buckets {
+      packets_in(layout, 0, c, packets)
+        == if c == at {
+          packets_in(layout, 0, c, earlier) + [last]
+        } else {
+          packets_in(layout, 0, c, earlier)
+        }
+    }
+
     sum_differs_at(
       columns,
       at,
-      c => count_at(layout, c, ids_of(packets)),
-      c => count_at(layout, c, ids_of(earlier)),
+      c => packets_in(layout, 0, c, packets).size,
+      c => packets_in(layout, 0, c, earlier).size,
     )
-    sum_differs_at(columns, at, c => time_at(layout, c, packets), c => time_at(layout, c, earlier))
+    sum_differs_at(
+      columns,
+      at,
+      c => total_time(packets_in(layout, 0, c, packets)),
+      c => total_time(packets_in(layout, 0, c, earlier)),
+    )
   }
 }
 
 spec fn ids_of(packets: [Packet]) -> [u64] { packets.map(packet => packet.id) }
 
-spec fn column_for(layout: Layout, id: u64) -> Int {
-  claim 0 <= result < layout.buckets
-
-  column_of(hash_of(id, layout.key()), u32(layout.buckets))
-}
-
-spec fn count_at(layout: Layout, column: Int, ids: [u64]) -> Int {
-  ids.sum(id => if column_for(layout, id) == column { 1 } else { 0 })
-}
-
-spec fn check_at(layout: Layout, column: Int, ids: [u64]) -> Int {
-  ids.sum(id => if column_for(layout, id) == column {
-    Int(check_of(hash_of(id, layout.key())))
-  } else {
-    0
-  })
-}
-
-spec fn time_at(layout: Layout, column: Int, packets: [Packet]) -> Int {
-  packets.sum(packet => if column_for(layout, packet.id) == column { packet.time } else { 0 })
-}
-
-// Each bucket of the full bank has the count, time sum and check value of its column's packets.
-spec fn full_bank_holds(summary: Summary, packets: [Packet]) -> Bool {
-  every column, bucket in summary.banks[0] {
-    bucket.count == count_at(summary.layout, column, ids_of(packets))
-      and bucket.time_sum == time_at(summary.layout, column, packets)
-      and bucket.check == check_at(summary.layout, column, ids_of(packets)) % (1 << 64)
+// The laws hold for a whole measurement through the package's own calls, with one end recording
+// single packets and the other a batch. Nothing on the way refuses it.
+pub fn measure(layout: Layout, departures: [Packet], arrivals: [Packet]) -> Report {
+  claim succeeds
+  claim if succeeds and is_permutation(ids_of(departures), ids_of(arrivals)) {
+    is_delay(result.banks[0].delay, total_time(arrivals) - total_time(departures), departures.size)
+      and result.delay == result.banks[0].delay
   }
-}
 
-// `no_loss_is_exact` takes this for granted of a station.
-pub fn summarize(layout: Layout, packets: [Packet]) -> Summary {
-  tested claim full_bank_holds(result, packets)
+  var sender = Station.new(layout), receiver = Station.new(layout)
+  for at, packet in departures {
+    invariant sender.recorded == departures[..at]
+      and sender.layout == layout
+      and sender.interval == 0
 
-  var station = Station.new(layout)
-  station.record_all(packets)
-  station.summary()
+    sender.record(packet)
+  }
+
+  receiver.record_all(arrivals)
+  sent = Summary.decode(sender.summary().encode())
+  received = receiver.summary()
+  prove summarizes(sent, departures)
+  proof if is_permutation(ids_of(departures), ids_of(arrivals)) {
+    no_loss_is_exact(sent, received, departures, arrivals)
+  }
+
+  lda.compare(sent, received)
 }

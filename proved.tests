@@ -1,11 +1,16 @@
-import ./model { SmallLayout }
+import ./model { SmallLayout, plain_report }
 
-// Each call checks the tested claim of `summarize`. The padding fills some of record_all's blocks.
-test "a station's full bank holds what the laws assume" (
+// The padding fills some of record_all's blocks.
+test "a whole measurement matches a version that keeps every packet" (
   small: SmallLayout,
-  packets: List<Packet>,
+  times: List<Int>,
   padding: u8,
+  lost: u8,
 ) {
-  all = packets + List.filled_by(padding, n => Packet { id: u64(n), time: -n })
-  expect summarize(small.layout(), all).packets() == all.size
+  all_times = times + List.filled_by(padding, n => -n)
+  departures = List.filled_by(all_times.size, n => Packet { id: u64(n), time: all_times[n] })
+  arrivals = departures.last_items(max(departures.size - lost % 4, 0))
+    .map(packet => Packet { ..packet, time: ~packet.time })
+  layout = small.layout()
+  expect measure(layout, departures, arrivals) == plain_report(layout, departures, arrivals)
 }
