@@ -5,14 +5,15 @@ import ./lda
 import ./bucket { Bucket }
 import ./layout { Layout, check_of }
 import ./placement {
-  belongs_in, column_for, hash_for, holds, packets_in, summarizes, total_check, total_time,
+  belongs_in, column_for, hash_for, holds, is_sampled, packets_in, summarizes, total_check,
+  total_time,
 }
-import ./report { Report, compare }
+import ./report { Delay, Report, compare }
 import ./rules {
   are_sound, column_delay, column_support, count_in, delay_in, disagree, has_right_checksum,
   is_delay, support_in, usable_at,
 }
-import ./station { Packet, Station }
+import ./station { Packet, Station, samples_are_nested }
 import ./summary { Summary, summary_is_sound }
 
 // Nothing that a disagreeing bucket holds in its time sums, at either end, can change a delay.
@@ -226,12 +227,159 @@ proof fn columns_cover_all(layout: Layout, packets: [Packet]) {
   }
 }
 
+// A summary counts every packet that its station recorded, so the loss is right whatever is
+// spoiled.
+pub proof fn totals_are_true(summary: Summary, packets: [Packet]) {
+  require summarizes(summary, packets)
+  claim count_in(summary.banks[0]) == packets.size and summary.packets() == packets.size
+
+  columns_cover_all(summary.layout, packets)
+  prove count_in(summary.banks[0])
+    == range_list(0, summary.layout.buckets).sum(c => summary.banks[0][c].count)
+}
+
+// A packet supports the estimate if any of the buckets that it belongs in is usable.
+spec fn supports(sent: Summary, received: Summary, id: u64) -> Bool {
+  any bank in 0..sent.banks.size {
+    is_sampled(sent.layout, bank, id)
+      and usable_at(sent.banks, received.banks, bank, column_for(sent.layout, id))
+  }
+}
+
+spec fn supporting(sent: Summary, received: Summary, packets: [Packet]) -> [Packet] {
+  packets.filter(packet => supports(sent, received, packet.id))
+}
+
+// The estimate counts each supporting packet exactly once at each end, however many usable buckets
+// it's in.
+spec fn counts_each_once(delay: Delay?, departures: [Packet], arrivals: [Packet]) -> Bool {
+  arrivals.size == departures.size
+    and is_delay(delay, total_time(arrivals) - total_time(departures), departures.size)
+}
+
+// No packet supports the estimate twice, and none that's in a usable bucket is left out.
+pub proof fn no_packet_counts_twice(
+  sent: Summary,
+  received: Summary,
+  departures: [Packet],
+  arrivals: [Packet],
+) {
+  require received.layout == sent.layout, received.interval == sent.interval
+  require summarizes(sent, departures), summarizes(received, arrivals)
+
+  spec left = supporting(sent, received, departures)
+  spec came = supporting(sent, received, arrivals)
+  claim if compare(sent, received) returns report { counts_each_once(report.delay, left, came) }
+
+  spec layout = sent.layout
+  spec columns = range_list(0, layout.buckets)
+  prove every c in 0..layout.buckets {
+    column_support(sent.banks, received.banks, c, 0) == packets_in(layout, 0, c, left).size
+      and column_support(sent.banks, received.banks, c, 0) == packets_in(layout, 0, c, came).size
+      and column_delay(sent.banks, received.banks, c, 0)
+        == total_time(packets_in(layout, 0, c, came)) - total_time(packets_in(layout, 0, c, left))
+  } by {
+    column_counts_each_once(sent, received, departures, arrivals, c, 0)
+  }
+
+  columns_cover_all(layout, left)
+  columns_cover_all(layout, came)
+  prove columns.sum(c => column_support(sent.banks, received.banks, c, 0)) == left.size
+  prove columns.sum(c => column_support(sent.banks, received.banks, c, 0)) == came.size
+  prove columns.sum(c => column_delay(sent.banks, received.banks, c, 0))
+    == total_time(came) - total_time(left)
+}
+
+proof fn column_counts_each_once(
+  sent: Summary,
+  received: Summary,
+  departures: [Packet],
+  arrivals: [Packet],
+  column: Int,
+  bank: Int,
+) {
+  require received.layout == sent.layout,
+    summarizes(sent, departures),
+    summarizes(received, arrivals)
+  require 0 <= column < sent.layout.buckets, 0 <= bank <= sent.banks.size
+  require every denser in 0..bank { not usable_at(sent.banks, received.banks, denser, column) }
+  decreases sent.banks.size - bank
+
+  spec left = packets_in(sent.layout, 0, column, supporting(sent, received, departures))
+  spec came = packets_in(sent.layout, 0, column, supporting(sent, received, arrivals))
+  claim column_support(sent.banks, received.banks, column, bank) == left.size
+    and came.size == left.size
+  claim column_delay(sent.banks, received.banks, column, bank)
+    == total_time(came) - total_time(left)
+
+  if bank == sent.banks.size or usable_at(sent.banks, received.banks, bank, column) {
+    first_usable_has_all_support(sent, received, departures, column, bank)
+    first_usable_has_all_support(sent, received, arrivals, column, bank)
+  } else {
+    column_counts_each_once(sent, received, departures, arrivals, column, bank + 1)
+  }
+}
+
+// A column's first usable bucket has every packet that a later one has.
+proof fn first_usable_has_all_support(
+  sent: Summary,
+  received: Summary,
+  packets: [Packet],
+  column: Int,
+  bank: Int,
+) {
+  require bank == sent.banks.size or usable_at(sent.banks, received.banks, bank, column)
+  require every denser in 0..bank { not usable_at(sent.banks, received.banks, denser, column) }
+  claim packets_in(sent.layout, 0, column, supporting(sent, received, packets))
+    == packets_in(sent.layout, bank, column, packets)
+
+  if packets.last() is some(last) {
+    first_usable_has_all_support(sent, received, packets[..packets.size - 1], column, bank)
+    samples_are_nested(sent.layout, bank, last.id)
+    prove (supports(sent, received, last.id) and belongs_in(sent.layout, 0, column, last.id))
+      == belongs_in(sent.layout, bank, column, last.id)
+  }
+}
+
+// If packets are only lost, then no lost packet's time is in the estimate, and every bucket that
+// has packets and lost none is usable.
+pub proof fn loss_spoils_just_its_own_buckets(
+  sent: Summary,
+  received: Summary,
+  departures: [Packet],
+  arrivals: [Packet],
+  lost: [Packet],
+) {
+  require received.layout == sent.layout
+  require summarizes(sent, departures), summarizes(received, arrivals)
+  require is_permutation(ids_of(departures), ids_of(arrivals + lost))
+
+  spec layout = sent.layout
+  claim every bank in 0..sent.banks.size {
+    every column in 0..layout.buckets {
+      usable_at(sent.banks, received.banks, bank, column)
+        == (packets_in(layout, bank, column, lost).size == 0
+          and packets_in(layout, bank, column, arrivals).size > 0)
+    }
+  } by {
+    order_is_ignored(layout, bank, column, departures, arrivals + lost)
+    prove packets_in(layout, bank, column, arrivals + lost)
+      == packets_in(layout, bank, column, arrivals) + packets_in(layout, bank, column, lost)
+  }
+
+  claim every packet in lost { not supports(sent, received, packet.id) }
+}
+
 spec fn ids_of(packets: [Packet]) -> [u64] { packets.map(packet => packet.id) }
 
 // The laws hold for a whole measurement through the package's own calls, with one end recording
 // single packets and the other a batch. Nothing on the way refuses it.
 pub fn measure(layout: Layout, departures: [Packet], arrivals: [Packet]) -> Report {
   claim succeeds
+  claim if succeeds {
+    result.sent == departures.size and result.received == arrivals.size
+  }
+
   claim if succeeds and is_permutation(ids_of(departures), ids_of(arrivals)) {
     is_delay(result.banks[0].delay, total_time(arrivals) - total_time(departures), departures.size)
       and result.delay == result.banks[0].delay
@@ -254,5 +402,7 @@ pub fn measure(layout: Layout, departures: [Packet], arrivals: [Packet]) -> Repo
     no_loss_is_exact(sent, received, departures, arrivals)
   }
 
+  proof totals_are_true(sent, departures)
+  proof totals_are_true(received, arrivals)
   lda.compare(sent, received)
 }

@@ -55,7 +55,11 @@ fn could_be_recorded(banks: [List<Bucket>]) -> Bool {
 }
 
 // Returns how many packets the station recorded.
-pub fn Summary.packets(self) -> Int { @banks[0].sum(bucket => bucket.count) }
+pub fn Summary.packets(self) -> Int {
+  claim never panics
+
+  @banks[0].sum(bucket => bucket.count)
+}
 
 pub type DecodeError = bad_checksum | invalid_summary
 

@@ -85,3 +85,18 @@ proof fn sampled_up_to_its_row(layout: Layout, bank: Int, id: u64) {
     sparsest_bank_is_last_to_sample(layout, hash_for(layout, id), bank)
   }
 }
+
+// Each bank's sample is part of every denser bank's.
+internal proof fn samples_are_nested(layout: Layout, bank: Int, id: u64) {
+  require bank >= 0
+  claim every sparser in bank..layout.one_in.size {
+    if is_sampled(layout, sparser, id) { is_sampled(layout, bank, id) }
+  }
+
+  sampled_up_to_its_row(layout, bank, id)
+  prove every sparser in bank..layout.one_in.size {
+    is_sampled(layout, sparser, id) == (sparser <= row_for(layout, id))
+  } by {
+    sampled_up_to_its_row(layout, sparser, id)
+  }
+}
