@@ -15,3 +15,4 @@
 ## Other rules
 - A bucket that's empty at both ends agrees, but isn't usable, since it has no packet to measure.
 - A negative delay is reported as it is. It means that the clocks aren't synchronized, or that the two ends were swapped.
+- `decode` refuses banks that contradict each other. Each bucket has to be the next bank's bucket plus some more packets, and an empty bucket has no time sum or check value. It doesn't try to find ids that have the check values.

@@ -11,7 +11,7 @@ import ./placement {
 import ./report { Delay, Report, compare }
 import ./rules {
   are_sound, column_delay, column_support, count_in, delay_in, disagree, has_right_checksum,
-  is_delay, support_in, usable_at,
+  is_bank_delay, is_delay, support_in, usable_at,
 }
 import ./station { Packet, Station, samples_are_nested }
 import ./summary { Summary, summary_is_sound }
@@ -57,15 +57,42 @@ pub proof fn spoiled_buckets_are_ignored(
     == columns.sum(c => column_delay(other_sent.banks, other_received.banks, c, 0))
   prove columns.sum(c => column_support(sent.banks, received.banks, c, 0))
     == columns.sum(c => column_support(other_sent.banks, other_received.banks, c, 0))
-  prove every b in 0..sent.banks.size {
-    columns.sum(c => delay_in(sent.banks[b][c], received.banks[b][c]))
-      == columns.sum(c => delay_in(other_sent.banks[b][c], other_received.banks[b][c]))
+  if compare(sent, received) returns report and compare(other_sent, other_received) returns other {
+    prove every b in 0..sent.banks.size { report.banks[b].delay == other.banks[b].delay } by {
+      bank_ignores_spoiled(
+        sent.banks[b],
+        received.banks[b],
+        report.banks[b].delay,
+        other_sent.banks[b],
+        other_received.banks[b],
+        other.banks[b].delay,
+      )
+    }
+  }
+}
+
+proof fn bank_ignores_spoiled(
+  sent: [Bucket],
+  received: [Bucket],
+  delay: Delay?,
+  other_sent: [Bucket],
+  other_received: [Bucket],
+  other_delay: Delay?,
+) {
+  require is_bank_delay(delay, sent, received),
+    is_bank_delay(other_delay, other_sent, other_received)
+  require other_sent.size == sent.size
+  require every c in 0..sent.size {
+    differ_only_if_spoiled(sent[c], received[c], other_sent[c], other_received[c])
   }
 
-  prove every b in 0..sent.banks.size {
-    columns.sum(c => support_in(sent.banks[b][c], received.banks[b][c]))
-      == columns.sum(c => support_in(other_sent.banks[b][c], other_received.banks[b][c]))
-  }
+  claim delay == other_delay
+
+  spec columns = range_list(0, sent.size)
+  prove columns.sum(c => delay_in(sent[c], received[c]))
+    == columns.sum(c => delay_in(other_sent[c], other_received[c]))
+  prove columns.sum(c => support_in(sent[c], received[c]))
+    == columns.sum(c => support_in(other_sent[c], other_received[c]))
 }
 
 spec fn differ_only_if_spoiled(
@@ -80,12 +107,14 @@ spec fn differ_only_if_spoiled(
 
 // A summary of any size is refused if any one of its bytes is changed on the way.
 pub proof fn a_changed_byte_is_refused(summary: Summary, damaged: [u8], at: Int, byte: u8) {
-  spec encoded = summary.encode()
-  claim if 0 <= at < encoded.size
+  claim if summary.encode() returns encoded
+      and 0 <= at < encoded.size
       and byte != encoded[at]
       and damaged == encoded.with_item_at(at, byte) {
     Summary.decode(damaged) fails :bad_checksum
-  } by {
+  }
+
+  if summary.encode() returns encoded and 0 <= at < encoded.size and byte != encoded[at] {
     checksum_shows_change(encoded, at, byte)
   }
 }

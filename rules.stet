@@ -141,6 +141,28 @@ pub spec fn are_sound(banks: [List<Bucket>]) -> Bool {
   banks.size >= 1 and every bank in banks { is_bounded(bank) and is_within(bank, banks[0]) }
 }
 
+// The whole is the part plus some more packets, or plus nothing at all.
+pub spec fn is_part_of(part: Bucket, whole: Bucket) -> Bool {
+  more = whole.count - part.count
+  more >= 0
+    and -more * (1 << 63) <= whole.time_sum - part.time_sum <= more * ((1 << 63) - 1)
+    and (more > 0 or whole.check == part.check)
+}
+
+// A bucket could hold the next bank's bucket in its column, or an empty one if it's in the last.
+pub spec fn is_nested_at(banks: [List<Bucket>], bank: Int, column: Int) -> Bool {
+  require 0 <= bank < banks.size, 0 <= column < banks[bank].size
+
+  next = banks.get(bank + 1)?.get(column) else Bucket {}
+  is_part_of(Bucket {}, next) and is_part_of(next, banks[bank][column])
+}
+
+pub spec fn are_nested(banks: [List<Bucket>]) -> Bool {
+  every bank in 0..banks.size {
+    every column in 0..banks[bank].size { is_nested_at(banks, bank, column) }
+  }
+}
+
 // The last four bytes are the little-endian CRC-32C of all the others.
 pub spec fn has_right_checksum(encoded: [u8]) -> Bool {
   end = encoded.size - 4

@@ -13,6 +13,7 @@ import ./placement {
   bank_holds, belongs_in, column_for, hash_for, holds, is_sampled, packets_in, summarizes,
   total_check, total_time,
 }
+import ./rules { are_nested, is_nested_at, is_part_of }
 import ./summary { Summary }
 
 // How many packets `record_all` hashes side by side.
@@ -144,5 +145,6 @@ pub fn Station.summary(self) -> Summary {
   }
 
   banks.reverse()
+  proof recorded_banks_are_nested(banks, @layout, @recorded)
   Summary.new(@layout, @interval, banks)
 }

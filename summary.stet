@@ -4,7 +4,9 @@ import bytes { Bytes }
 import crc
 import ./bucket { Bucket }
 import ./layout { Layout }
-import ./rules { are_sound, count_in, has_bounded_times, has_right_checksum, is_within }
+import ./rules {
+  are_nested, are_sound, count_in, has_bounded_times, has_right_checksum, is_nested_at, is_within,
+}
 
 // The most that a Size can count.
 const max_packets = 1 << 56
@@ -20,7 +22,9 @@ pub type Summary {
   where banks.size == layout.one_in.size
     and banks.size >= 1
     and (every bank in banks { bank.size == layout.buckets })
-    and could_be_recorded(banks)
+    and is_countable(banks[0])
+  // A station is proved to keep to this, and `decode` tests it.
+  claim could_be_recorded(@banks)
 
 pub Summary is Equal
 Summary is Bytes
@@ -30,24 +34,27 @@ internal fn Summary.new(
   interval: u64,
   take banks: List<List<Bucket>>,
 ) -> Summary {
-  // allow(slow-guard): it runs once for an interval, and costs no more than building the banks.
+  proved require are_nested(banks)
+
   Summary { layout, interval, banks }
 }
 
-// A summary may come from outside, and one that broke these rules could overflow a report's totals,
-// or support its estimate with more packets than were sent.
-fn could_be_recorded(banks: [List<Bucket>]) -> Bool {
-  require banks.size >= 1, every bank in banks { bank.size == banks[0].size }
-  claim if result { count_in(banks[0]) <= max_packets }
-  claim if result {
-    every bank in banks { is_within(bank, banks[0]) and has_bounded_times(bank) }
-  }
+fn is_countable(bank: [Bucket]) -> Bool {
+  claim result == (count_in(bank) <= max_packets)
 
-  full = banks[0]
-  if full.sum(bucket => i128(bucket.count)) > max_packets { return false }
-  for bank in banks {
+  bank.sum(bucket => i128(bucket.count)) <= max_packets
+}
+
+// A summary may come from outside, and one that broke these rules could overflow a report's totals,
+// support its estimate with more packets than were sent, or have banks that contradict each other.
+// It doesn't try to find ids that have the check values.
+fn could_be_recorded(banks: [List<Bucket>]) -> Bool {
+  claim result == are_nested(banks)
+
+  for b, bank in banks {
     for column, bucket in bank {
-      if bucket.count > full[column].count or not bucket.has_possible_time_sum() { return false }
+      sparser = banks.get(b + 1)?.get(column) else Bucket {}
+      if not bucket.could_include(sparser) { return false }
     }
   }
 
@@ -67,7 +74,7 @@ DecodeError is Shown {
   fn text(self) -> Text {
     match self {
       :bad_checksum => "the summary is damaged or incomplete"
-      :invalid_summary => "the bytes aren't a summary that a station could have made"
+      :invalid_summary => "the bytes aren't a summary, or its layout and buckets don't fit together"
     }
   }
 }
@@ -98,5 +105,26 @@ internal proof fn summary_is_sound(summary: Summary) {
   claim are_sound(summary.banks)
 
   full = summary.banks[0]
+  prove every b in 0..summary.banks.size { is_within(summary.banks[b], full) } by {
+    prove every c in 0..full.size { summary.banks[b][c].count <= full[c].count } by {
+      counts_shrink(summary.banks, b, c)
+    }
+  }
+
+  prove every b in 0..summary.banks.size { has_bounded_times(summary.banks[b]) } by {
+    prove every c in 0..full.size { is_nested_at(summary.banks, b, c) }
+  }
+
   prove every bank in summary.banks { count_in(bank) <= count_in(full) }
+}
+
+proof fn counts_shrink(banks: [List<Bucket>], bank: Int, column: Int) {
+  require 0 <= bank < banks.size, every each in banks { 0 <= column < each.size }, are_nested(banks)
+  decreases bank
+  claim banks[bank][column].count <= banks[0][column].count
+
+  if bank > 0 {
+    counts_shrink(banks, bank - 1, column)
+    prove is_nested_at(banks, bank - 1, column)
+  }
 }

@@ -1,3 +1,4 @@
+import codec
 import ./model { SmallLayout, summary_of }
 import ./report { Delay, compare }
 import ./station { Packet, Station }
@@ -14,6 +15,15 @@ fn sample() -> Summary {
 test "decoding undoes encoding" (small: SmallLayout, packets: List<Packet>) {
   summary = summary_of(small.layout(), packets)
   expect Summary.decode(summary.encode()) == summary
+}
+
+// The two ends of a cable may run different versions. These bytes are from the first one.
+test "the encoding hasn't changed" {
+  hex = "83a54b347f3eb60462a203529a36af45e41f0a001cbb63a7f04a1faa52d1ce9d13d41b031f0500"
+    + "1cbb63a7f04a1f387f9e573bd2956103a203529a36af45e41f0a001cbb63a7f04a1faa52d1ce9d"
+    + "13d41b031f01006827edc4f5311f87701f6d5ec065c10283c502e9ec81ee0203420102d924defc"
+  first_version = codec.from_hex(hex) else panic("it should be hex")
+  expect Summary.decode(first_version) == sample() and sample().encode() == first_version
 }
 
 test "any flipped bit is refused" {
@@ -56,7 +66,7 @@ fn forge(buckets: Int, one_in: [Int], banks: [List<Bucket>]) -> List<u8> {
   with_checksum(bytes.encode(LooseSummary { layout: LooseLayout { buckets, one_in }, banks }))
 }
 
-test "a summary that no station could make is refused, even with a good checksum" {
+test "a summary with an impossible shape or bucket is refused, even with a good checksum" {
   one = Bucket { count: 1 }
   expect Summary.decode(forge(1, [1, 2], [[one], [one]])).packets() == 1
 
@@ -73,11 +83,52 @@ test "a summary that no station could make is refused, even with a good checksum
     forge(2, [1], [[one, Bucket { count: max_packets }]]),
     forge(200, [1], [List.filled(200, Bucket { count: max_packets })]),
     forge(1, [1], [[Bucket { time_sum: 1 }]]),
+    forge(1, [1], [[Bucket { check: 1 }]]),
+    forge(1, [1, 2], [[one], [Bucket { check: 1 }]]),
     forge(1, [1], [[Bucket { count: 1, time_sum: i128(Int.max_value()) + 1 }]]),
     forge(1, [1], [[Bucket { count: 1, time_sum: i128(Int.min_value()) - 1 }]]),
   ]
 
   for encoded in refused { expect Summary.decode(encoded) fails :invalid_summary }
+}
+
+fn forge_column(buckets: [Bucket]) -> List<u8> {
+  one_in = List.filled_by(buckets.size, bank => 1 << bank)
+  forge(1, one_in, buckets.map(bucket => [bucket]))
+}
+
+test "a bank that isn't part of the one before it is refused" {
+  full = Bucket { count: 3, time_sum: 30, check: 7 }
+  part = Bucket { count: 2, time_sum: 20, check: 9 }
+  latest = i128(Int.max_value())
+  earliest = i128(Int.min_value())
+  accepted: List<List<Bucket>> = [
+    [full, part, Bucket {}],
+    [full, full, part, part],
+    [Bucket { ..full, time_sum: 20 + latest }, part],
+    [Bucket { ..full, time_sum: 20 + earliest }, part],
+  ]
+
+  for column in accepted { expect Summary.decode(forge_column(column)).packets() == 3 }
+
+  refused: List<List<Bucket>> = [
+    // The last bank is within the full one, but has more than the middle one.
+    [full, Bucket {}, part],
+    [full, part, full],
+    // Two banks have the same count, and so the same packets, but they differ.
+    [full, Bucket { ..full, check: 8 }],
+    [full, part, Bucket { ..part, time_sum: 21 }],
+    // No time for the one packet that wasn't sampled would make up the difference.
+    [Bucket { ..full, time_sum: 21 + latest }, part],
+    [Bucket { ..full, time_sum: 19 + earliest }, part],
+    // The difference would overflow.
+    [full, Bucket { ..part, time_sum: i128.min_value() }],
+    [Bucket { ..full, time_sum: i128.min_value() }, part],
+  ]
+
+  for column in refused {
+    expect Summary.decode(forge_column(column)) fails :invalid_summary
+  }
 }
 
 test "the fullest summaries can be decoded and compared" {

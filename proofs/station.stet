@@ -100,3 +100,26 @@ internal proof fn samples_are_nested(layout: Layout, bank: Int, id: u64) {
     sampled_up_to_its_row(layout, sparser, id)
   }
 }
+
+// A station never makes banks that `decode` would refuse.
+proof fn recorded_banks_are_nested(banks: [List<Bucket>], layout: Layout, packets: [Packet]) {
+  require banks.size == layout.one_in.size
+  require every bank, buckets in banks { bank_holds(buckets, layout, bank, packets) }
+  claim are_nested(banks)
+
+  prove every bank in 0..banks.size {
+    every column in 0..layout.buckets { is_nested_at(banks, bank, column) }
+  } by {
+    spec own = packets_at(layout, bank * layout.buckets + column, packets)
+    spec sparser = packets_in(layout, bank + 1, column, packets)
+    bucket_is_cell_and_sparser(layout, bank, column, packets)
+    times_are_bounded(own)
+    times_are_bounded(sparser)
+    prove holds(banks[bank][column], layout, packets_in(layout, bank, column, packets))
+    prove holds(banks.get(bank + 1)?.get(column) else Bucket {}, layout, sparser)
+  }
+}
+
+proof fn times_are_bounded(packets: [Packet]) {
+  claim -packets.size * (1 << 63) <= total_time(packets) <= packets.size * ((1 << 63) - 1)
+}
