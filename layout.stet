@@ -54,7 +54,13 @@ fn has_valid_rates(one_in: [Int]) -> Bool {
   }
 }
 
-pub fn Layout.bank_count(self) -> Size { @one_in.size }
+pub fn Layout.bank_count(self) -> Size {
+  claim result == @one_in.size and 1 <= result <= 33 by {
+    rates_at_least_double(self, @one_in.size - 1)
+  }
+
+  @one_in.size
+}
 
 // The seed is scrambled, or else neighboring seeds would only swap the hashes of neighboring ids.
 internal fn Layout.key(self) -> u64 { scramble(@seed) }

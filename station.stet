@@ -42,6 +42,7 @@ pub type Station {
 
 // Returns a station that has recorded nothing. `interval` numbers the period that it measures.
 pub fn Station.new(take layout: Layout, interval: u64 = 0) -> Station {
+  claim never panics
   claim result.layout == layout and result.interval == interval and result.recorded.is_empty()
 
   var row_starts: [Size; 65] = [0; 65]
@@ -56,6 +57,7 @@ pub fn Station.new(take layout: Layout, interval: u64 = 0) -> Station {
 
 pub fn Station.record(edit self, packet: Packet) {
   claim never allocates
+  claim never panics except [Bucket.add]
   claim @recorded == old @recorded + [packet]
   claim @layout == old @layout and @interval == old @interval
 
@@ -69,6 +71,7 @@ pub fn Station.record(edit self, packet: Packet) {
 // Does what calling `record` for each packet does, but faster.
 pub simd fn Station.record_all(edit self, packets: [Packet]) {
   claim never allocates
+  claim never panics except [Bucket.add]
   claim @recorded == old @recorded + packets
   claim @layout == old @layout and @interval == old @interval
 

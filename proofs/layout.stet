@@ -35,3 +35,10 @@ proof fn sampling_rates_come_first(rates: [Int], zeros: Int) {
     prove rates[rates.size - 2].trailing_zeros() <= rates[rates.size - 1].trailing_zeros()
   }
 }
+
+proof fn rates_at_least_double(layout: Layout, bank: Int) {
+  require 0 <= bank < layout.one_in.size
+  claim bank <= layout.one_in[bank].trailing_zeros() <= 32
+
+  if bank > 0 { rates_at_least_double(layout, bank - 1) }
+}
