@@ -3,7 +3,7 @@
 import crc
 import ./lda
 import ./bucket { Bucket }
-import ./layout { Layout, check_of }
+import ./layout { Layout, check_of, checks_differ }
 import ./placement {
   belongs_in, column_for, hash_for, holds, is_sampled, packets_in, summarizes, total_check,
   total_time,
@@ -397,6 +397,36 @@ pub proof fn loss_spoils_just_its_own_buckets(
   }
 
   claim every packet in lost { not supports(sent, received, packet.id) }
+}
+
+// A stray or a duplicate that takes one lost packet's place leaves a bucket's count as it was, but
+// never its check value.
+pub proof fn one_impostor_is_caught(
+  layout: Layout,
+  sent: Bucket,
+  received: Bucket,
+  others: [Packet],
+  departures: [Packet],
+  arrivals: [Packet],
+  lost: Packet,
+  impostor: Packet,
+) {
+  require holds(sent, layout, departures), holds(received, layout, arrivals), lost.id != impostor.id
+  require is_permutation(ids_of(departures), ids_of(others) + [lost.id])
+  require is_permutation(ids_of(arrivals), ids_of(others) + [impostor.id])
+  claim disagree(sent, received)
+
+  checks_differ(lost.id, impostor.id, layout.key())
+  check_sums_ids(layout, departures, ids_of(others) + [lost.id])
+  check_sums_ids(layout, arrivals, ids_of(others) + [impostor.id])
+}
+
+proof fn check_sums_ids(layout: Layout, packets: [Packet], ids: [u64]) {
+  require is_permutation(ids_of(packets), ids)
+  claim total_check(layout, packets) == ids.sum(id => Int(check_of(hash_for(layout, id))))
+
+  prove total_check(layout, packets)
+    == ids_of(packets).sum(id => Int(check_of(hash_for(layout, id))))
 }
 
 spec fn ids_of(packets: [Packet]) -> [u64] { packets.map(packet => packet.id) }

@@ -42,3 +42,71 @@ proof fn rates_at_least_double(layout: Layout, bank: Int) {
 
   if bank > 0 { rates_at_least_double(layout, bank - 1) }
 }
+
+// Different ids never add the same amount to a check value.
+internal proof fn checks_differ(id: u64, other: u64, key: u64) {
+  claim if id != other { check_of(hash_of(id, key)) != check_of(hash_of(other, key)) }
+
+  spec a = hash_of(id, key)
+  spec b = hash_of(other, key)
+  prove if id != other { id ^ key != other ^ key } by bits
+  scramble_keeps_apart(id ^ key, other ^ key)
+  product_keeps_apart(a, b, 0x9e37_79b9_7f4a_7c15, 0xf1de_83e1_9937_733d)
+  fold_keeps_apart(a *% 0x9e37_79b9_7f4a_7c15, b *% 0x9e37_79b9_7f4a_7c15, 32)
+}
+
+proof fn scramble_keeps_apart(a: u64, b: u64) {
+  claim if a != b { scramble(a) != scramble(b) }
+
+  fold_keeps_apart(a, b, 30)
+  product_keeps_apart(fold(a, 30), fold(b, 30), 0xbf58_476d_1ce4_e5b9, 0x96de_1b17_3f11_9089)
+  spec first_a = fold(a, 30) *% 0xbf58_476d_1ce4_e5b9
+  spec first_b = fold(b, 30) *% 0xbf58_476d_1ce4_e5b9
+  fold_keeps_apart(first_a, first_b, 27)
+  product_keeps_apart(
+    fold(first_a, 27),
+    fold(first_b, 27),
+    0x94d0_49bb_1331_11eb,
+    0x3196_42b2_d24d_8ec3,
+  )
+  fold_keeps_apart(
+    fold(first_a, 27) *% 0x94d0_49bb_1331_11eb,
+    fold(first_b, 27) *% 0x94d0_49bb_1331_11eb,
+    31,
+  )
+}
+
+spec fn fold(bits: u64, shift: Int) -> u64 {
+  require 0 <= shift < 64
+
+  bits ^ (bits >> shift)
+}
+
+proof fn fold_keeps_apart(a: u64, b: u64, shift: Int) {
+  require 27 <= shift <= 32
+  claim if a != b { fold(a, shift) != fold(b, shift) }
+
+  fold_is_undone(a, shift)
+  fold_is_undone(b, shift)
+}
+
+proof fn fold_is_undone(bits: u64, shift: Int) {
+  require 27 <= shift <= 32
+
+  spec folded = fold(bits, shift)
+  claim bits == folded ^ (folded >> shift) ^ ((folded >> shift) >> shift) by { cases shift }
+}
+
+proof fn product_keeps_apart(a: u64, b: u64, factor: u64, inverse: u64) {
+  require Int(factor) * Int(inverse) % (1 << 64) == 1
+  claim if a != b { a *% factor != b *% factor }
+
+  if a *% factor == b *% factor {
+    spec gap = Int(a) - Int(b)
+    spec wraps = Int(a) * Int(factor) / (1 << 64) - Int(b) * Int(factor) / (1 << 64)
+    spec turns = Int(factor) * Int(inverse) / (1 << 64)
+    prove gap * Int(factor) == wraps * (1 << 64)
+    prove gap * Int(factor) * Int(inverse) == gap + gap * turns * (1 << 64)
+    prove gap == (wraps * Int(inverse) - gap * turns) * (1 << 64)
+  }
+}
