@@ -1,9 +1,11 @@
 // Laws about several calls. This file is only here for its proofs.
 
+part proofs/laws
+
 import crc
-import ./lda
 import ./bucket { Bucket }
 import ./layout { Layout, check_of, checks_differ }
+import ./lda
 import ./placement {
   belongs_in, column_for, hash_for, holds, is_sampled, packets_in, summarizes, total_check,
   total_time,
@@ -71,30 +73,6 @@ pub proof fn spoiled_buckets_are_ignored(
   }
 }
 
-proof fn bank_ignores_spoiled(
-  sent: [Bucket],
-  received: [Bucket],
-  delay: Delay?,
-  other_sent: [Bucket],
-  other_received: [Bucket],
-  other_delay: Delay?,
-) {
-  require is_bank_delay(delay, sent, received),
-    is_bank_delay(other_delay, other_sent, other_received)
-  require other_sent.size == sent.size
-  require every c in 0..sent.size {
-    differ_only_if_spoiled(sent[c], received[c], other_sent[c], other_received[c])
-  }
-
-  claim delay == other_delay
-
-  spec columns = range_list(0, sent.size)
-  prove columns.sum(c => delay_in(sent[c], received[c]))
-    == columns.sum(c => delay_in(other_sent[c], other_received[c]))
-  prove columns.sum(c => support_in(sent[c], received[c]))
-    == columns.sum(c => support_in(other_sent[c], other_received[c]))
-}
-
 spec fn differ_only_if_spoiled(
   sent: Bucket,
   received: Bucket,
@@ -116,19 +94,6 @@ pub proof fn a_changed_byte_is_refused(summary: Summary, damaged: [u8], at: Int,
 
   if summary.encode() returns encoded and 0 <= at < encoded.size and byte != encoded[at] {
     checksum_shows_change(encoded, at, byte)
-  }
-}
-
-proof fn checksum_shows_change(encoded: [u8], at: Int, byte: u8) {
-  require has_right_checksum(encoded), 0 <= at < encoded.size, byte != encoded[at]
-  claim not has_right_checksum(encoded.with_item_at(at, byte))
-
-  spec end = encoded.size - 4
-  if at < end {
-    crc.crc32c_shows_change(0, encoded[..end], at, byte)
-    prove encoded.with_item_at(at, byte)[..end] == encoded[..end].with_item_at(at, byte)
-  } else {
-    prove encoded.with_item_at(at, byte)[..end] == encoded[..end]
   }
 }
 
@@ -181,79 +146,6 @@ pub proof fn no_loss_is_exact(
   prove columns.sum(c => support_in(here[c], there[c])) == departures.size
   prove columns.sum(c => delay_in(here[c], there[c])) == total
   prove columns.sum(c => column_support(sent.banks, received.banks, c, 0)) == departures.size
-}
-
-proof fn order_is_ignored(
-  layout: Layout,
-  bank: Int,
-  column: Int,
-  packets: [Packet],
-  shuffled: [Packet],
-) {
-  require is_permutation(ids_of(packets), ids_of(shuffled))
-
-  spec here = packets_in(layout, bank, column, packets)
-  spec there = packets_in(layout, bank, column, shuffled)
-  claim here.size == there.size and total_check(layout, here) == total_check(layout, there)
-
-  only_ids_matter(layout, bank, column, packets)
-  only_ids_matter(layout, bank, column, shuffled)
-}
-
-proof fn only_ids_matter(layout: Layout, bank: Int, column: Int, packets: [Packet]) {
-  spec inside = packets_in(layout, bank, column, packets)
-  claim inside.size == ids_of(packets).count(id => belongs_in(layout, bank, column, id))
-  claim total_check(layout, inside) == ids_of(packets).sum(id => {
-    if belongs_in(layout, bank, column, id) { Int(check_of(hash_for(layout, id))) } else { 0 }
-  })
-}
-
-proof fn empty_column_adds_nothing(
-  sent: [List<Bucket>],
-  received: [List<Bucket>],
-  column: Int,
-  bank: Int,
-) {
-  require are_sound(sent), 0 <= column < sent[0].size, sent[0][column].count == 0, bank >= 0
-  decreases sent.size - bank
-  claim column_support(sent, received, column, bank) == 0
-  claim column_delay(sent, received, column, bank) == 0
-
-  if bank < sent.size { empty_column_adds_nothing(sent, received, column, bank + 1) }
-}
-
-// Every packet is in just one of the full bank's buckets.
-proof fn columns_cover_all(layout: Layout, packets: [Packet]) {
-  spec columns = range_list(0, layout.buckets)
-  claim columns.sum(c => packets_in(layout, 0, c, packets).size) == packets.size
-  claim columns.sum(c => total_time(packets_in(layout, 0, c, packets))) == total_time(packets)
-
-  if packets.last() is some(last) {
-    earlier = packets[..packets.size - 1]
-    columns_cover_all(layout, earlier)
-    at = column_for(layout, last.id)
-    prove every c in 0..layout.buckets {
-      packets_in(layout, 0, c, packets)
-        == if c == at {
-          packets_in(layout, 0, c, earlier) + [last]
-        } else {
-          packets_in(layout, 0, c, earlier)
-        }
-    }
-
-    sum_differs_at(
-      columns,
-      at,
-      c => packets_in(layout, 0, c, packets).size,
-      c => packets_in(layout, 0, c, earlier).size,
-    )
-    sum_differs_at(
-      columns,
-      at,
-      c => total_time(packets_in(layout, 0, c, packets)),
-      c => total_time(packets_in(layout, 0, c, earlier)),
-    )
-  }
 }
 
 // A summary counts every packet that its station recorded, so the loss is right whatever is
@@ -319,57 +211,6 @@ pub proof fn no_packet_counts_twice(
     == total_time(came) - total_time(left)
 }
 
-proof fn column_counts_each_once(
-  sent: Summary,
-  received: Summary,
-  departures: [Packet],
-  arrivals: [Packet],
-  column: Int,
-  bank: Int,
-) {
-  require received.layout == sent.layout,
-    summarizes(sent, departures),
-    summarizes(received, arrivals)
-  require 0 <= column < sent.layout.buckets, 0 <= bank <= sent.banks.size
-  require every denser in 0..bank { not usable_at(sent.banks, received.banks, denser, column) }
-  decreases sent.banks.size - bank
-
-  spec left = packets_in(sent.layout, 0, column, supporting(sent, received, departures))
-  spec came = packets_in(sent.layout, 0, column, supporting(sent, received, arrivals))
-  claim column_support(sent.banks, received.banks, column, bank) == left.size
-    and came.size == left.size
-  claim column_delay(sent.banks, received.banks, column, bank)
-    == total_time(came) - total_time(left)
-
-  if bank == sent.banks.size or usable_at(sent.banks, received.banks, bank, column) {
-    first_usable_has_all_support(sent, received, departures, column, bank)
-    first_usable_has_all_support(sent, received, arrivals, column, bank)
-  } else {
-    column_counts_each_once(sent, received, departures, arrivals, column, bank + 1)
-  }
-}
-
-// A column's first usable bucket has every packet that a later one has.
-proof fn first_usable_has_all_support(
-  sent: Summary,
-  received: Summary,
-  packets: [Packet],
-  column: Int,
-  bank: Int,
-) {
-  require bank == sent.banks.size or usable_at(sent.banks, received.banks, bank, column)
-  require every denser in 0..bank { not usable_at(sent.banks, received.banks, denser, column) }
-  claim packets_in(sent.layout, 0, column, supporting(sent, received, packets))
-    == packets_in(sent.layout, bank, column, packets)
-
-  if packets.last() is some(last) {
-    first_usable_has_all_support(sent, received, packets[..packets.size - 1], column, bank)
-    samples_are_nested(sent.layout, bank, last.id)
-    prove (supports(sent, received, last.id) and belongs_in(sent.layout, 0, column, last.id))
-      == belongs_in(sent.layout, bank, column, last.id)
-  }
-}
-
 // If packets are only lost, then no lost packet's time is in the estimate, and every bucket that
 // has packets and lost none is usable.
 pub proof fn loss_spoils_just_its_own_buckets(
@@ -419,14 +260,6 @@ pub proof fn one_impostor_is_caught(
   checks_differ(lost.id, impostor.id, layout.key())
   check_sums_ids(layout, departures, ids_of(others) + [lost.id])
   check_sums_ids(layout, arrivals, ids_of(others) + [impostor.id])
-}
-
-proof fn check_sums_ids(layout: Layout, packets: [Packet], ids: [u64]) {
-  require is_permutation(ids_of(packets), ids)
-  claim total_check(layout, packets) == ids.sum(id => Int(check_of(hash_for(layout, id))))
-
-  prove total_check(layout, packets)
-    == ids_of(packets).sum(id => Int(check_of(hash_for(layout, id))))
 }
 
 spec fn ids_of(packets: [Packet]) -> [u64] { packets.map(packet => packet.id) }
