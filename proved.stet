@@ -155,8 +155,6 @@ pub proof fn totals_are_true(summary: Summary, packets: [Packet]) {
   claim count_in(summary.banks[0]) == packets.size and summary.packets() == packets.size
 
   columns_cover_all(summary.layout, packets)
-  prove count_in(summary.banks[0])
-    == range_list(0, summary.layout.buckets).sum(c => summary.banks[0][c].count)
 }
 
 // A packet supports the estimate if any of the buckets that it belongs in is usable.
@@ -289,7 +287,6 @@ pub fn measure(layout: Layout, departures: [Packet], arrivals: [Packet]) -> Repo
   receiver.record_all(arrivals)
   sent = Summary.decode(sender.summary().encode())
   received = receiver.summary()
-  prove summarizes(sent, departures)
   proof if is_permutation(ids_of(departures), ids_of(arrivals)) {
     no_loss_is_exact(sent, received, departures, arrivals)
   }

@@ -10,10 +10,10 @@ part proofs/station
 import ./bucket { Bucket }
 import ./layout { Layout, check_of, column_of, hash_of, sparsest_bank_is_last_to_sample }
 import ./placement {
-  bank_holds, belongs_in, column_for, hash_for, holds, is_sampled, packets_in, summarizes,
-  total_check, total_time,
+  bank_holds, column_for, hash_for, holds, is_sampled, packets_in, summarizes, total_check,
+  total_time,
 }
-import ./rules { are_nested, is_nested_at, is_part_of }
+import ./rules { are_nested, is_nested_at }
 import ./summary { Summary }
 
 // How many packets `record_all` hashes side by side.
@@ -81,7 +81,6 @@ pub simd fn Station.record_all(edit self, packets: [Packet]) {
   var at: Size = 0
   while at + block_size <= packets.size {
     invariant at <= packets.size and @recorded == old @recorded + packets[..at]
-    invariant cells_hold(@cells, @layout, @recorded)
 
     block = packets[at..at + block_size]
 

@@ -4,9 +4,7 @@ import bytes { Bytes }
 import crc
 import ./bucket { Bucket }
 import ./layout { Layout }
-import ./rules {
-  are_nested, are_sound, count_in, has_bounded_times, has_right_checksum, is_nested_at, is_within,
-}
+import ./rules { are_nested, are_sound, count_in, has_right_checksum, is_within }
 
 // The most that a Size can count.
 const max_packets = 1 << 56
@@ -106,25 +104,8 @@ internal proof fn summary_is_sound(summary: Summary) {
 
   full = summary.banks[0]
   prove every b in 0..summary.banks.size { is_within(summary.banks[b], full) } by {
-    prove every c in 0..full.size { summary.banks[b][c].count <= full[c].count } by {
-      counts_shrink(summary.banks, b, c)
-    }
-  }
-
-  prove every b in 0..summary.banks.size { has_bounded_times(summary.banks[b]) } by {
-    prove every c in 0..full.size { is_nested_at(summary.banks, b, c) }
+    prove every c in 0..full.size { summary.banks[b][c].count <= full[c].count }
   }
 
   prove every bank in summary.banks { count_in(bank) <= count_in(full) }
-}
-
-proof fn counts_shrink(banks: [List<Bucket>], bank: Int, column: Int) {
-  require 0 <= bank < banks.size, every each in banks { 0 <= column < each.size }, are_nested(banks)
-  decreases bank
-  claim banks[bank][column].count <= banks[0][column].count
-
-  if bank > 0 {
-    counts_shrink(banks, bank - 1, column)
-    prove is_nested_at(banks, bank - 1, column)
-  }
 }

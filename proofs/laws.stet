@@ -31,12 +31,7 @@ proof fn checksum_shows_change(encoded: [u8], at: Int, byte: u8) {
   claim not has_right_checksum(encoded.with_item_at(at, byte))
 
   spec end = encoded.size - 4
-  if at < end {
-    crc.crc32c_shows_change(0, encoded[..end], at, byte)
-    prove encoded.with_item_at(at, byte)[..end] == encoded[..end].with_item_at(at, byte)
-  } else {
-    prove encoded.with_item_at(at, byte)[..end] == encoded[..end]
-  }
+  if at < end { crc.crc32c_shows_change(0, encoded[..end], at, byte) }
 }
 
 proof fn order_is_ignored(

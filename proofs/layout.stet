@@ -20,9 +20,10 @@ proof fn divides_by_zeros(hash: u64, one_in: Int) {
 
   spec zeros = one_in.trailing_zeros()
   prove (hash & ((u64(1) << zeros) - 1) == 0) == (zeros <= hash.trailing_zeros()) by bits
-  prove (hash & ((u64(1) << zeros) - 1)) == Int(hash) % (1 << zeros) by { cases zeros }
+  prove (hash & ((u64(1) << zeros) - 1)) == Int(hash) % (1 << zeros)
 }
 
+// The rates rise, so those that sample a hash are at the front of the list.
 proof fn sampling_rates_come_first(rates: [Int], zeros: Int) {
   require every rate in rates { 0 < rate <= max_one_in and rate.is_power_of_two() }
   require every i in 1..rates.size { rates[i - 1] < rates[i] }
@@ -49,7 +50,6 @@ internal proof fn checks_differ(id: u64, other: u64, key: u64) {
 
   spec a = hash_of(id, key)
   spec b = hash_of(other, key)
-  prove if id != other { id ^ key != other ^ key } by bits
   scramble_keeps_apart(id ^ key, other ^ key)
   product_keeps_apart(a, b, 0x9e37_79b9_7f4a_7c15, 0xf1de_83e1_9937_733d)
   fold_keeps_apart(a *% 0x9e37_79b9_7f4a_7c15, b *% 0x9e37_79b9_7f4a_7c15, 32)
@@ -58,10 +58,13 @@ internal proof fn checks_differ(id: u64, other: u64, key: u64) {
 proof fn scramble_keeps_apart(a: u64, b: u64) {
   claim if a != b { scramble(a) != scramble(b) }
 
+  // Each of its five steps keeps different words apart.
   fold_keeps_apart(a, b, 30)
   product_keeps_apart(fold(a, 30), fold(b, 30), 0xbf58_476d_1ce4_e5b9, 0x96de_1b17_3f11_9089)
   spec first_a = fold(a, 30) *% 0xbf58_476d_1ce4_e5b9
   spec first_b = fold(b, 30) *% 0xbf58_476d_1ce4_e5b9
+
+  // The second round is like the first.
   fold_keeps_apart(first_a, first_b, 27)
   product_keeps_apart(
     fold(first_a, 27),
@@ -87,14 +90,13 @@ proof fn fold_keeps_apart(a: u64, b: u64, shift: Int) {
   claim if a != b { fold(a, shift) != fold(b, shift) }
 
   fold_is_undone(a, shift)
-  fold_is_undone(b, shift)
 }
 
 proof fn fold_is_undone(bits: u64, shift: Int) {
   require 27 <= shift <= 32
 
   spec folded = fold(bits, shift)
-  claim bits == folded ^ (folded >> shift) ^ ((folded >> shift) >> shift) by { cases shift }
+  claim bits == folded ^ (folded >> shift) ^ ((folded >> shift) >> shift)
 }
 
 proof fn product_keeps_apart(a: u64, b: u64, factor: u64, inverse: u64) {
@@ -106,6 +108,8 @@ proof fn product_keeps_apart(a: u64, b: u64, factor: u64, inverse: u64) {
     spec wraps = Int(a) * Int(factor) / (1 << 64) - Int(b) * Int(factor) / (1 << 64)
     spec turns = Int(factor) * Int(inverse) / (1 << 64)
     prove gap * Int(factor) == wraps * (1 << 64)
+
+    // Multiplying that by the inverse shows that the gap itself is a multiple of 2^64.
     prove gap * Int(factor) * Int(inverse) == gap + gap * turns * (1 << 64)
     prove gap == (wraps * Int(inverse) - gap * turns) * (1 << 64)
   }

@@ -44,17 +44,6 @@ proof fn cells_hold_one_more(
 ) {
   require cells_hold(before, layout, packets), adds_packet(before, after, layout, packet)
   claim cells_hold(after, layout, packets + [packet])
-
-  prove every at in 0..after.size {
-    holds(after[at], layout, packets_at(layout, at, packets + [packet]))
-  } by {
-    prove holds(before[at], layout, packets_at(layout, at, packets))
-    if at == cell_for(layout, packet.id) {
-      prove packets_at(layout, at, packets + [packet]) == packets_at(layout, at, packets) + [packet]
-    } else {
-      prove packets_at(layout, at, packets + [packet]) == packets_at(layout, at, packets)
-    }
-  }
 }
 
 // A bucket's packets are those of its own cell, and those of the next bank's bucket.
@@ -96,8 +85,6 @@ internal proof fn samples_are_nested(layout: Layout, bank: Int, id: u64) {
   sampled_up_to_its_row(layout, bank, id)
   prove every sparser in bank..layout.one_in.size {
     is_sampled(layout, sparser, id) == (sparser <= row_for(layout, id))
-  } by {
-    sampled_up_to_its_row(layout, sparser, id)
   }
 }
 
@@ -111,12 +98,8 @@ proof fn recorded_banks_are_nested(banks: [List<Bucket>], layout: Layout, packet
     every column in 0..layout.buckets { is_nested_at(banks, bank, column) }
   } by {
     spec own = packets_at(layout, bank * layout.buckets + column, packets)
-    spec sparser = packets_in(layout, bank + 1, column, packets)
     bucket_is_cell_and_sparser(layout, bank, column, packets)
     times_are_bounded(own)
-    times_are_bounded(sparser)
-    prove holds(banks[bank][column], layout, packets_in(layout, bank, column, packets))
-    prove holds(banks.get(bank + 1)?.get(column) else Bucket {}, layout, sparser)
   }
 }
 
