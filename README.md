@@ -54,18 +54,44 @@ demo/main.stet measures simulated cables with losses from none to total. Build i
 bench/main.stet, which is built the same way, records one second of a full 100 Gb/s cable, or 149 million packets. On one core of an AMD EPYC, `record` took 3.5 ns a packet, and `record_all` took 2.0 ns (2.9 ns without AVX-512).
 
 ## What's proved
+These hold for every layout and any packets. The laws are in proved.stet, in terms that rules.stet and placement.stet define.
+
+**Recording**
+- Every bucket of every bank has the count, time sum and check value of just the packets that belong in it, whatever mix of `record` and `record_all` recorded them.
+- Recording never allocates, and can only panic by overflowing a bucket.
+
+**Comparing**
 - A bucket whose counts or check values disagree never contributes to a delay, whether a bank's or the combined one.
-- When the packets that arrive are just those that were sent, the full bank and the combined delay are the exact total, in whatever order they arrived. This assumes that each station's full bank holds its packets' counts and sums, which is only tested.
-- There's no estimate exactly when no bucket is usable.
-- The support is never more than the count of packets sent, or of those received.
-- `sent` and `received` are the full banks' counts, however many buckets are spoiled.
+- When the packets that arrive are just those that were sent, the full bank and the combined delay are the exact total, in whatever order they arrived. That's also proved for a whole measurement, through `encode`, `decode` and `compare`.
+- The combined delay counts each packet that's in a usable bucket exactly once, and no others. So the support is never more than was sent or received.
+- If packets are only lost, no lost packet supports the estimate, and every bucket that has packets and lost none is usable.
+- If a bucket's only fault is that one stray or duplicate took one lost packet's place, its check values disagree.
+- There's no estimate exactly when no bucket is usable, and each bank's counts of usable and spoiled buckets are right.
+- `sent` and `received` are the numbers of packets recorded, and `lost()` is their difference, however many buckets are spoiled.
+- `average()` is the total divided by the support, and `loss_rate()` is the loss divided by what was sent, both in floating point.
 - `compare` refuses exactly the summaries whose layouts or intervals differ.
-- A summary decodes as it was encoded. No input can make `decode` or `compare` panic or overflow, short of running out of memory.
-- Recording never allocates.
+
+**Sending**
+- A summary decodes as it was encoded.
+- Input of any size is refused if its checksum is wrong, and changing any one byte of an encoded summary makes it wrong.
+- A station never makes banks that contradict each other, in the sense given below.
+- No input can make `decode` or `compare` panic or overflow, short of running out of memory.
+
+## Where the proofs stop
+- They use the package's own hash to say where a packet belongs. All that's proved of the hash is that different ids add different amounts to a check value.
+- A bucket with two or more strays or duplicates in lost packets' places can agree by chance, about once in 2^64. Damage to several bytes can pass the checksum, about once in 2^32.
+- They're about calls that return. A layout that's too large for memory isn't refused in advance.
+- They take the times as given, so they can't tell whether the clocks were synchronized.
+
+## What's checked at run time
+- `decode` refuses a summary if its layout is invalid, its banks don't fit the layout, it has over 2^56 packets, or its banks contradict each other. That means that a bucket isn't the next bank's bucket plus some more packets, or has a time sum that its count can't reach, or is empty and has a check value. It doesn't look for ids that have the check values, so a well-made forgery passes.
+- The indexes and sums in `summary` are checked, and a station panics past 2^56 packets.
 
 ## What's only tested
-- Recording and `summary`, against a plain version that keeps every packet. Their indexes and sums are checked at run time, and a station panics past 2^56 packets.
-- That no packet supports an estimate twice, and that the check value reveals strays and duplicates.
-- That the hash spreads packets evenly, and that estimates under loss are close to the truth.
-- That damaged summaries are refused.
-- The counts of usable and spoiled buckets, `average` and `loss_rate`.
+- That the hash is SplitMix64's and spreads packets evenly, and that estimates under loss are close to the truth.
+- That the check value reveals several strays or duplicates in one bucket.
+- That a summary that's cut short or has extra bytes is refused.
+- That the encoding is the same as the first version's.
+- That rounding keeps the sign of `average()` and `loss_rate()`.
+
+The tests also compare recording and whole reports with a plain version that keeps every packet, and test/large.stet measures five million packets with up to two million columns.
