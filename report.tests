@@ -138,6 +138,20 @@ test "sparse banks still give an estimate when loss spoils the whole full bank" 
   expect report.delay is some(delay) and delay.average() == 7.0 and delay.packets >= 100
 }
 
+// A flow's first packet is often slow, as when it waits for an address to be resolved.
+test "a slow first packet doesn't skew the estimate under loss" {
+  var rng = random.new(each(0..3)), received = packets_at(10_000_000, [0])
+  ids = first_ids(40_000)
+  for id in ids[1..] {
+    if not rng.chance(0.25) { received.push(Packet { id, time: 50_000 }) }
+  }
+
+  truth = F64(received.sum(packet => packet.time)) / F64(received.size)
+  report = measure(Layout.new(), packets_at(0, ids), received)
+  delay = report.delay else panic("there should be an estimate")
+  expect (delay.average() - truth).abs() < 0.02 * truth
+}
+
 test "summaries with different layouts are refused" {
   other = each(Layout.new(255), Layout.new(one_in: [1, 8, 64, 512, 2048]), Layout.new(seed: 1))
   expect compare(summary_of(Layout.new(), []), summary_of(other, [])) fails :different_layouts
