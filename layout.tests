@@ -46,3 +46,17 @@ test "counters spread evenly over the columns, and each bank samples its share" 
     for count in counts[bank] { expect (count - expected).abs() <= 4 * expected.isqrt() }
   }
 }
+
+// Totals can't show this. A counter's first packets are often unlike the rest, and one that a
+// sparse bank samples stands for thousands of others. By chance, about one in n of them is in a
+// bank of one in n, so none of the first n should be in a bank that's far sparser than that.
+test "the default seed doesn't favor the ids that a counter starts with" {
+  shift = each(0, 16, 32, 48)
+  counts_down = each(false, true)
+  layout = Layout.new(one_in: List.filled_by(33, bank => 1 << bank))
+  for n in 1..=4096 {
+    counter = u64(n - 1) << shift
+    hash = hash_of(if counts_down { ~counter } else { counter }, layout.key())
+    expect layout.one_in[layout.sparsest_bank(hash.trailing_zeros())] <= 256 * n
+  }
+}
