@@ -3,6 +3,7 @@
 ## Open questions about the spec
 - **How are the banks combined?** The spec asks for one estimate from several banks. They overlap, so adding them up would count some packets twice. We take each column from the densest bank whose bucket is usable there, and also report each bank alone.
 - **What is the loss if packets are duplicated, or stray in from another interval?** Counts can't tell those from packets that weren't lost. We report sent minus received, as RTP does, so the loss can be negative.
+- **Should the seed 0 be refused?** Under it every bank samples the id 0, which can skew an estimate under loss. We default to 5, and still accept 0 so that stations that already use it can be compared. Mending the hash would help every caller, but would need a new encoding, and both ends would have to be upgraded together.
 
 ## Rules that must always hold
 1. A bucket whose counts or check values disagree never contributes to the delay.

@@ -35,7 +35,7 @@ average delay 62.5, from 2 packets
 
 | Call | What it does |
 |-|-|
-| `Layout.new(buckets, one_in, seed)` | Chooses the buckets in each bank (256), the banks' sampling rates (`[1, 8, 64, 512, 4096]`) and the hash's seed (0). The rates are rising powers of two, starting with the full bank's 1. |
+| `Layout.new(buckets, one_in, seed)` | Chooses the buckets in each bank (256), the banks' sampling rates (`[1, 8, 64, 512, 4096]`) and the hash's seed (5). The rates are rising powers of two, starting with the full bank's 1. |
 | `Station.new(layout, interval)` | Starts one end's tables for one interval. They take 32 bytes a bucket, or 40 KiB by default. |
 | `record(packet)`, `record_all(packets)` | Records one packet, or a batch more quickly. |
 | `summary()` | Returns the banks, which `encode()` and `Summary.decode(bytes)` carry to the other end. |
@@ -46,6 +46,7 @@ A report has `sent`, `received`, `lost()` and `loss_rate()`. Its `delay` has the
 - **Times** can be in any unit, and delays come back in that unit. The clocks have to be synchronized, since any offset counts as delay.
 - **Ids** have to be unique within an interval, and the same at both ends. Use a sequence number, or a 64-bit hash of the bytes that the cable doesn't change.
 - **Intervals** have to cover the same packets at both ends, so end one by a marker or a sequence number and not by the clock. A packet in the wrong interval spoils buckets, and shifts the loss by one. The loss is sent minus received, so duplicates can hide it or make it negative.
+- **The seed** can be any number, but avoid 0. Under it every bank samples the id 0, so under loss that one packet can skew the estimate. If the other end runs a version whose default seed is 0, pass the same seed at both ends, or `compare` refuses their summaries.
 - **A bank works** until an interval loses about `buckets × one_in` packets, so the default layout suits up to about a million losses.
 - **The checks catch accidents, not attacks.** Two different sets of ids can have the same count and 64-bit check value, though that's vanishingly rare by chance.
 

@@ -14,6 +14,10 @@ pub const max_one_in = 1 << 32
 
 const default_one_in: List<Int> = [1, 8, 64, 512, 4096]
 
+// Under the seed 0, the id 0 has the hash 0, so every bank would sample a counter's first packet.
+// This seed leaves the ids that counters start with out of the sparse banks.
+const default_seed: u64 = 5
+
 // Every bank has `buckets` buckets, and bank b samples about one in `one_in[b]` of the packets.
 // Bank 0 is the full bank. A packet has the same column in every bank, and each bank's sample is
 // part of the one before it.
@@ -36,8 +40,11 @@ LayoutError is Shown {
   }
 }
 
-pub fn Layout.new(buckets: Int = 256, one_in: [Int] = default_one_in, seed: u64 = 0) -> Layout
-    fails LayoutError {
+pub fn Layout.new(
+  buckets: Int = 256,
+  one_in: [Int] = default_one_in,
+  seed: u64 = default_seed,
+) -> Layout fails LayoutError {
   claim succeeds == (1 <= buckets <= max_buckets and has_valid_rates(one_in))
   claim if succeeds {
     result.buckets == buckets and result.one_in == one_in and result.seed == seed

@@ -1,6 +1,6 @@
 test "the default layout" {
   layout = Layout.new()
-  expect layout.buckets == 256 and layout.one_in == [1, 8, 64, 512, 4096] and layout.seed == 0
+  expect layout.buckets == 256 and layout.one_in == [1, 8, 64, 512, 4096] and layout.seed == 5
 }
 
 test "the smallest and largest layouts are accepted" {

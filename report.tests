@@ -100,7 +100,7 @@ test "the check value catches what equal counts hide" {
 
 // Under the seed 0, the id 0 adds nothing to the check value.
 test "the count catches what equal check values hide" {
-  layout = Layout.new(1, [1])
+  layout = Layout.new(1, [1], seed: 0)
   sent = summary_of(layout, packets_at(0, [0, 1]))
   received = summary_of(layout, packets_at(5, [1]))
   expect sent.banks[0][0].check == received.banks[0][0].check
@@ -153,7 +153,7 @@ test "a slow first packet doesn't skew the estimate under loss" {
 }
 
 test "summaries with different layouts are refused" {
-  other = each(Layout.new(255), Layout.new(one_in: [1, 8, 64, 512, 2048]), Layout.new(seed: 1))
+  other = each(Layout.new(255), Layout.new(one_in: [1, 8, 64, 512, 2048]), Layout.new(seed: 0))
   expect compare(summary_of(Layout.new(), []), summary_of(other, [])) fails :different_layouts
 }
 

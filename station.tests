@@ -19,7 +19,7 @@ test "each bucket holds just the packets that belong in it" (
 
 // The id 0 has the hash 0 under the seed 0, which no generated test could reach otherwise.
 test "the sparsest possible bank samples a packet too" {
-  layout = Layout.new(3, [1, 2, 1 << 32])
+  layout = Layout.new(3, [1, 2, 1 << 32], seed: 0)
   packets = List.filled_by(20, n => Packet { id: u64(n), time: n })
   expect summary_of(layout, packets).banks[2][0].count == 1
   expect_plain_buckets(layout, packets)
@@ -80,7 +80,7 @@ test "a wide layout is used to its full width, by single packets and by batches"
 }
 
 test "a layout with every possible bank" {
-  layout = Layout.new(2, List.filled_by(33, bank => 1 << bank))
+  layout = Layout.new(2, List.filled_by(33, bank => 1 << bank), seed: 0)
   packets = List.filled_by(5 * block_size, n => Packet { id: u64(n), time: n })
   var station = Station.new(layout)
   station.record_all(packets)
