@@ -3,6 +3,7 @@
 ## Open questions about the spec
 - **How are the banks combined?** The spec asks for one estimate from several banks. They overlap, so adding them up would count some packets twice. We take each column from the densest bank whose bucket is usable there, and also report each bank alone.
 - **What is the loss if packets are duplicated, or stray in from another interval?** Counts can't tell those from packets that weren't lost. We report sent minus received, as RTP does, so the loss can be negative.
+- **May ids restart in each interval?** We say no, but can't enforce it. A late packet that takes the place of one with the same id looks just like it, so its bucket agrees and the delay is wrong. Allowing restarts would need each packet to carry its interval's number.
 - **Should the seed 0 be refused?** Under it every bank samples the id 0, which can skew an estimate under loss. We default to 5, and still accept 0 so that stations that already use it can be compared. Mending the hash would help every caller, but would need a new encoding, and both ends would have to be upgraded together.
 
 ## Rules that must always hold

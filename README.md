@@ -44,7 +44,7 @@ average delay 62.5, from 2 packets
 A report has `sent`, `received`, `lost()` and `loss_rate()`. Its `delay` has the exact `total` for the `packets` that support it, and their `average()`. That uses the densest usable bucket of each column, and is none if no bucket is usable. `banks` shows what each bank found alone, and `banks[0]` is the full one.
 
 - **Times** can be in any unit, and delays come back in that unit. The clocks have to be synchronized, since any offset counts as delay.
-- **Ids** have to be unique within an interval, and the same at both ends. Use a sequence number, or a 64-bit hash of the bytes that the cable doesn't change.
+- **Ids** have to be the same at both ends, and unique within an interval and its neighbors. Use a sequence number that runs on from one interval to the next, or a 64-bit hash of the bytes that the cable doesn't change, if those never repeat. If ids restart, a late packet can pass for the next interval's packet with the same id, and the delay is then wrong with no warning.
 - **Intervals** have to cover the same packets at both ends, so end one by a marker or a sequence number and not by the clock. A packet in the wrong interval spoils buckets, and shifts the loss by one. The loss is sent minus received, so duplicates can hide it or make it negative.
 - **The seed** can be any number, but avoid 0. Under it every bank samples the id 0, so under loss that one packet can skew the estimate. If the other end runs a version whose default seed is 0, pass the same seed at both ends, or `compare` refuses their summaries.
 - **A bank works** until an interval loses about `buckets × one_in` packets, so the default layout suits up to about a million losses.
@@ -66,7 +66,7 @@ These hold for every layout and any packets. The laws are in proved.stet, in ter
 - When the packets that arrive are just those that were sent, the full bank and the combined delay are the exact total, in whatever order they arrived. That's also proved for a whole measurement, through `encode`, `decode` and `compare`.
 - The combined delay counts each packet that's in a usable bucket exactly once, and no others. So the support is never more than was sent or received.
 - If packets are only lost, no lost packet supports the estimate, and every bucket that has packets and lost none is usable.
-- If a bucket's only fault is that one stray or duplicate took one lost packet's place, its check values disagree.
+- If a bucket's only fault is that one stray or duplicate took the place of one lost packet with a different id, its check values disagree.
 - There's no estimate exactly when no bucket is usable, and each bank's counts of usable and spoiled buckets are right.
 - `sent` and `received` are the numbers of packets recorded, and `lost()` is their difference, however many buckets are spoiled.
 - `average()` is the total divided by the support, and `loss_rate()` is the loss divided by what was sent, both in floating point.

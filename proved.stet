@@ -239,7 +239,7 @@ pub proof fn loss_spoils_just_its_own_buckets(
 }
 
 // A stray or a duplicate that takes one lost packet's place leaves a bucket's count as it was, but
-// never its check value.
+// never its check value, unless the two have the same id.
 pub proof fn one_impostor_is_caught(
   layout: Layout,
   sent: Bucket,

@@ -107,6 +107,22 @@ test "the count catches what equal check values hide" {
   expect compare(sent, received).delay is none
 }
 
+// The marker that ends each interval overtakes its last packet. So the receiver misses this
+// interval's last packet, and has the one from the interval before in its place.
+test "a late packet is set aside only if the next interval doesn't reuse its id" {
+  sent = packets_at(1000, [3, 4, 5])
+  on_time = packets_at(1007, [3, 4])
+
+  running_on = measure(Layout.new(), sent, packets_at(107, [2]) + on_time)
+  expect running_on.delay == Delay { total: 14, packets: 2 }
+  expect running_on.banks[0].spoiled_buckets == 2
+
+  // Nothing tells this stray from the packet that it replaces, so callers have to avoid it.
+  reused = measure(Layout.new(), sent, packets_at(107, [5]) + on_time)
+  expect reused.delay == Delay { total: 14 - 893, packets: 3 }
+  expect reused.banks[0].spoiled_buckets == 0
+}
+
 test "an idle cable has no estimate and no loss rate" {
   report = measure(Layout.new(), [], [])
   expect report.delay is none and report.lost() == 0 and report.loss_rate() is none

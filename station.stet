@@ -19,8 +19,9 @@ import ./summary { Summary }
 // How many packets `record_all` hashes side by side.
 const block_size = 64
 
-// The id has to be the same at both ends of the cable, and unique within an interval. The time may
-// be in any unit and from any epoch, as long as both ends use the same ones.
+// The id has to be the same at both ends of the cable, and unique within its interval and the
+// neighboring ones. The time may be in any unit and from any epoch, as long as both ends use the
+// same ones.
 pub data Packet { id: u64, time: Int }
 
 pub type Station {
