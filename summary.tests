@@ -66,6 +66,17 @@ fn forge(buckets: Int, one_in: [Int], banks: [List<Bucket>]) -> List<u8> {
   with_checksum(bytes.encode(LooseSummary { layout: LooseLayout { buckets, one_in }, banks }))
 }
 
+// A link that adds a CRC-32C of its own and leaves it on makes input like the last of these.
+test "input that's cut short or too long is refused, even with a good checksum" {
+  body = bytes.encode(sample())
+  for size in 0..body.size {
+    expect Summary.decode(with_checksum(body[..size])) fails :invalid_summary
+  }
+
+  expect Summary.decode(with_checksum(body + body)) fails :invalid_summary
+  expect Summary.decode(with_checksum(sample().encode())) fails :invalid_summary
+}
+
 test "a summary with an impossible shape or bucket is refused, even with a good checksum" {
   one = Bucket { count: 1 }
   expect Summary.decode(forge(1, [1, 2], [[one], [one]])).packets() == 1
