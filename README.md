@@ -60,6 +60,7 @@ These hold for every layout and any packets. The laws are in proved.stet, in ter
 **Recording**
 - Every bucket of every bank has the count, time sum and check value of just the packets that belong in it, whatever mix of `record` and `record_all` recorded them.
 - Recording never allocates, and can only panic by overflowing a bucket.
+- `summary` never indexes outside its tables.
 
 **Comparing**
 - A bucket whose counts or check values disagree never contributes to a delay, whether a bank's or the combined one.
@@ -86,7 +87,7 @@ These hold for every layout and any packets. The laws are in proved.stet, in ter
 
 ## What's checked at run time
 - `decode` refuses a summary if its layout is invalid, its banks don't fit the layout, it has over 2^56 packets, or its banks contradict each other. That means that a bucket isn't the next bank's bucket plus some more packets, or has a time sum that its count can't reach, or is empty and has a check value. It doesn't look for ids that have the check values, so a well-made forgery passes.
-- The indexes and sums in `summary` are checked, and a station panics past 2^56 packets.
+- `summary` checks its sums, and its result's shape and number of packets. So it panics past 2^56 packets.
 
 ## What's only tested
 - That the hash is SplitMix64's and spreads packets evenly, and that estimates under loss are close to the truth.

@@ -13,7 +13,7 @@ internal inline fn Bucket.add(edit self, time: Int, check: u64) {
 }
 
 // Adds all of another bucket's packets.
-internal fn Bucket.absorb(edit self, other: Bucket) {
+internal inline fn Bucket.absorb(edit self, other: Bucket) {
   @count += other.count
   @time_sum += other.time_sum
   @check = @check +% other.check

@@ -118,6 +118,7 @@ pub simd fn Station.record_all(edit self, packets: [Packet]) {
 
 // Returns the banks as they are now. The station can go on recording.
 pub fn Station.summary(self) -> Summary {
+  claim never panics except [Bucket.absorb, Summary.new]
   claim summarizes(result, @recorded)
   claim result.layout == @layout and result.interval == @interval
 
