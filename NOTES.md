@@ -5,6 +5,7 @@
 - **What is the loss if packets are duplicated, or stray in from another interval?** Counts can't tell those from packets that weren't lost. We report sent minus received, as RTP does, so the loss can be negative.
 - **May ids restart in each interval?** We say no, but can't enforce it. A late packet that takes the place of one with the same id looks just like it, so its bucket agrees and the delay is wrong. Allowing restarts would need each packet to carry its interval's number.
 - **Should the seed 0 be refused?** Under it every bank samples the id 0, which can skew an estimate under loss. We default to 5, and still accept 0 so that stations that already use it can be compared. Mending the hash would help every caller, but would need a new encoding, and both ends would have to be upgraded together.
+- **Should a layout's size be limited?** The spec gives no limit, so we accept up to 2^32 - 1 buckets, and a station that doesn't fit in memory ends the program. `Layout.new` could take a limit in bytes and refuse it instead.
 
 ## Rules that must always hold
 1. A bucket whose counts or check values disagree never contributes to the delay.

@@ -43,7 +43,7 @@ average delay 62.5, from 2 packets
 
 A report has `sent`, `received`, `lost()` and `loss_rate()`. Its `delay` has the exact `total` for the `packets` that support it, and their `average()`. That uses the densest usable bucket of each column, and is none if no bucket is usable. `banks` shows what each bank found alone, and `banks[0]` is the full one.
 
-- **Times** can be in any unit, and delays come back in that unit. The clocks have to be synchronized, since any offset counts as delay.
+- **Times** can be in any unit, and delays come back in that unit. The clocks have to be synchronized, since any offset counts as delay. They mustn't wrap around, so extend a 32-bit hardware timestamp first.
 - **Ids** have to be the same at both ends, and unique within an interval and its neighbors. Use a sequence number that runs on from one interval to the next, or a 64-bit hash of the bytes that the cable doesn't change, if those never repeat. If ids restart, a late packet can pass for the next interval's packet with the same id, and the delay is then wrong with no warning.
 - **Intervals** have to cover the same packets at both ends, so end one by a marker or a sequence number and not by the clock. A packet in the wrong interval spoils buckets, and shifts the loss by one. The loss is sent minus received, so duplicates can hide it or make it negative.
 - **The seed** can be any number, but avoid 0. Under it every bank samples the id 0, so under loss that one packet can skew the estimate. If the other end runs a version whose default seed is 0, pass the same seed at both ends, or `compare` refuses their summaries.
@@ -81,8 +81,8 @@ These hold for every layout and any packets. The laws are in proved.stet, in ter
 
 ## Where the proofs stop
 - They use the package's own hash to say where a packet belongs. All that's proved of the hash is that different ids add different amounts to a check value.
-- A bucket with two or more strays or duplicates in lost packets' places can agree by chance, about once in 2^64. Damage to several bytes can pass the checksum, about once in 2^32.
-- They're about calls that return. A layout that's too large for memory isn't refused in advance.
+- A bucket with two or more strays or duplicates in lost packets' places can agree by chance. That's likelier in a wide, sparse bank, whose buckets hold similar hashes. It's about once in 2^60 with the default layout, 2^48 with two million buckets, and 2^25 with 256 buckets that sample one in 2^32. Damage to several bytes can pass the checksum, about once in 2^32.
+- They're about calls that return. A layout that's too large for memory isn't refused in advance, and ends the program, so check the size of one that comes from a peer.
 - They take the times as given, so they can't tell whether the clocks were synchronized.
 
 ## What's checked at run time
@@ -90,7 +90,7 @@ These hold for every layout and any packets. The laws are in proved.stet, in ter
 - `summary` checks its sums, and its result's shape and number of packets. So it panics past 2^56 packets.
 
 ## What's only tested
-- That the hash is SplitMix64's and spreads packets evenly, and that estimates under loss are close to the truth.
+- That the hash is SplitMix64's and spreads packets evenly, that the default seed doesn't favor a counter's first ids, and that estimates under loss are close to the truth.
 - That the check value reveals several strays or duplicates in one bucket.
 - That a summary that's cut short or has extra bytes is refused.
 - That the encoding is the same as the first version's.
