@@ -107,6 +107,8 @@ proof fn product_keeps_apart(a: u64, b: u64, factor: u64, inverse: u64) {
     spec gap = Int(a) - Int(b)
     spec wraps = Int(a) * Int(factor) / (1 << 64) - Int(b) * Int(factor) / (1 << 64)
     spec turns = Int(factor) * Int(inverse) / (1 << 64)
+
+    // The two products differ by a whole number of wraps.
     prove gap * Int(factor) == wraps * (1 << 64)
 
     // Multiplying that by the inverse shows that the gap itself is a multiple of 2^64.
