@@ -1,11 +1,7 @@
 # Notes
 
 ## Open questions about the spec
-- **How are the banks combined?** The spec asks for one estimate from several banks. They overlap, so adding them up would count some packets twice. We take each column from the densest bank whose bucket is usable there, and also report each bank alone.
-- **What is the loss if packets are duplicated, or stray in from another interval?** Counts can't tell those from packets that weren't lost. We report sent minus received, as RTP does, so the loss can be negative.
-- **May ids restart in each interval?** We say no, but can't enforce it. A late packet that takes the place of one with the same id looks just like it, so its bucket agrees and the delay is wrong. Allowing restarts would need each packet to carry its interval's number.
-- **Should the seed 0 be refused?** Under it every bank samples the id 0, which can skew an estimate under loss. We default to 5, and still accept 0 so that stations that already use it can be compared. Mending the hash would help every caller, but would need a new encoding, and both ends would have to be upgraded together.
-- **Should a layout's size be limited?** The spec gives no limit, so we accept up to 2^32 - 1 buckets, and a station that doesn't fit in memory ends the program. `Layout.new` could take a limit in bytes and refuse it instead.
+None.
 
 ## Rules that must always hold
 1. A bucket whose counts or check values disagree never contributes to the delay.
@@ -14,8 +10,22 @@
 4. No packet supports the estimate twice, so the support is never more than was sent or received.
 5. The loss is the number of packets sent minus the number received, however many buckets are spoiled.
 6. Tables that can't be compared, or that were damaged on their way, are refused and never turned into a measurement.
+7. A merged summary's tables are exactly those of one station that recorded all the same packets, however the merging was ordered or grouped.
+8. No queue's interval is ever counted twice, and no report is made while one is missing. So a missing queue never reads as loss.
+9. Closing an interval loses no packet, and carries none into the next.
+10. The first version's bytes decode as one complete interval, and a complete summary of one interval encodes to exactly those bytes. The first version refuses every other summary.
 
 ## Other rules
 - A bucket that's empty at both ends agrees, but isn't usable, since it has no packet to measure.
 - A negative delay is reported as it is. It means that the clocks aren't synchronized, or that the two ends were swapped.
 - `decode` refuses banks that contradict each other. Each bucket has to be the next bank's bucket plus some more packets, and an empty bucket has no time sum or check value. It doesn't try to find ids that have the check values.
+- `decode` refuses coverage whose last interval is before its first, or whose queue count isn't from 1 to 4,096. It also refuses an incomplete summary that has no queue or misses none, or whose queues are out of range, repeated or out of order.
+- Interval numbers don't wrap around, so 2^64 - 1 and 0 aren't neighbors.
+
+The owner has decided these:
+- **The banks are combined by column.** They overlap, so adding them up would count some packets twice. Each column is taken from the densest bank whose bucket is usable there, and each bank is also reported alone.
+- **The loss is sent minus received,** as in RTP, so duplicates and strays from another interval can make it negative.
+- **Ids never restart.** A station can't enforce that, since a late packet looks just like one with the same id.
+- **The seed 0 is accepted,** with README.md's warning that it can skew an estimate under loss. The default is 5.
+- **A layout's size has no further limit.** It can have up to 2^32 - 1 buckets, and a station that doesn't fit in memory ends the program.
+- **Summaries aren't authenticated.** The checksum catches accidents, and a well-made forgery passes.
