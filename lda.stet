@@ -12,6 +12,7 @@ import ./summary
 pub type Layout = layout.Layout
 pub type LayoutError = layout.LayoutError
 
+pub type CloseError = station.CloseError
 pub type Packet = station.Packet
 pub type Station = station.Station
 

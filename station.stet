@@ -152,3 +152,29 @@ pub fn Station.summary(self) -> Summary {
   proof recorded_banks_are_nested(banks, @layout, @recorded)
   Summary.new(@layout, @interval, banks)
 }
+
+pub type CloseError = last_interval
+
+CloseError is Shown {
+  fn text(self) -> Text { "there's no interval after {u64.max_value()}" }
+}
+
+// Returns the interval's summary, and goes on to the next interval with empty tables.
+pub fn Station.close_interval(edit self) -> Summary fails CloseError {
+  claim never panics except [Bucket.absorb, Summary.new]
+  claim fails == (old @interval == u64.max_value())
+  claim if fails { identical(self, old self) }
+  claim if succeeds {
+    result == (old self).summary() and summarizes(result, old @recorded)
+  }
+
+  claim if succeeds { @recorded.is_empty() and @interval == old @interval + 1 }
+  claim @layout == old @layout
+
+  if @interval == u64.max_value() { fail :last_interval }
+  closed = @summary()
+  @cells.fill(Bucket {})
+  @recorded = proof_only([])
+  @interval += 1
+  closed
+}

@@ -87,3 +87,33 @@ test "a layout with every possible bank" {
   expect station.summary() == summary_of(layout, packets)
   expect_plain_buckets(layout, packets)
 }
+
+test "closing an interval loses no packet, and carries none into the next" (
+  small: SmallLayout,
+  intervals: List<List<Packet>>,
+) {
+  layout = small.layout()
+  var station = Station.new(layout, interval: 7)
+  for n, packets in intervals {
+    var fresh = Station.new(layout, interval: u64(7 + n))
+    fresh.record_all(packets)
+    station.record_all(packets)
+    expect station.close_interval() == fresh.summary()
+  }
+
+  expect station.summary() == Station.new(layout, interval: u64(7 + intervals.size)).summary()
+}
+
+test "the largest interval can't be closed, and keeps its packets" {
+  var station = Station.new(Layout.new(), interval: u64.max_value() - 1)
+  station.record(Packet { id: 1, time: 1000 })
+  closed = station.close_interval()
+  expect closed.packets() == 1 and closed.interval == u64.max_value() - 1
+  expect station.summary() == Station.new(Layout.new(), interval: u64.max_value()).summary()
+
+  station.record_all([Packet { id: 2, time: 1010 }, Packet { id: 3, time: 1020 }])
+  before = station.summary()
+  expect station.close_interval() fails :last_interval
+  expect station.summary() == before and before.packets() == 2
+  expect before.interval == u64.max_value()
+}
