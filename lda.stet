@@ -4,6 +4,7 @@
 pub module
 
 import ./bucket
+import ./coverage
 import ./layout
 import ./report
 import ./station
@@ -17,6 +18,7 @@ pub type Packet = station.Packet
 pub type Station = station.Station
 
 pub type Bucket = bucket.Bucket
+pub type Coverage = coverage.Coverage
 pub type DecodeError = summary.DecodeError
 pub type Summary = summary.Summary
 
@@ -25,7 +27,7 @@ pub type Delay = report.Delay
 pub type Mismatch = report.Mismatch
 pub type Report = report.Report
 
-// Measures the cable from the summaries of the same interval at its two ends.
+// Measures the cable from complete summaries of the same intervals at its two ends.
 pub fn compare(sent: Summary, received: Summary) -> Report fails Mismatch {
   claim same as report.compare
 

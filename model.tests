@@ -1,6 +1,7 @@
 // A slow, plain version of the package, which keeps every packet, and helpers for the tests.
 
 import ./bucket { Bucket }
+import ./coverage { Coverage, Queues }
 import ./layout { Layout }
 import ./report { BankReport, Delay, Report }
 import ./station { Packet, Station }
@@ -23,6 +24,14 @@ pub fn summary_of(layout: Layout, packets: [Packet]) -> Summary {
   var station = Station.new(layout)
   for packet in packets { station.record(packet) }
   station.summary()
+}
+
+pub fn covering(first: u64, last: u64, present: [Int] = [0], count: Int = 1) -> Coverage {
+  Coverage.new(first, last, Queues { count, present })
+}
+
+pub fn with_coverage(summary: Summary, coverage: Coverage) -> Summary {
+  Summary.new(summary.layout, coverage, summary.banks)
 }
 
 fn plain_scramble(bits: u64) -> u64 {

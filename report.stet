@@ -39,22 +39,38 @@ pub fn Report.loss_rate(self) -> F64? {
   if @sent == 0 { none } else { F64(@lost()) / F64(@sent) }
 }
 
-pub type Mismatch = different_layouts | different_intervals
+pub type Mismatch =
+  | different_layouts
+  | different_intervals
+  | incomplete_sender
+  | incomplete_receiver
 
 Mismatch is Shown {
   fn text(self) -> Text {
     match self {
       :different_layouts => "the two stations have different buckets, sampling rates or seeds"
       :different_intervals => "the two summaries are of different intervals"
+      :incomplete_sender => "the sender's summary is missing some of its queues"
+      :incomplete_receiver => "the receiver's summary is missing some of its queues"
     }
   }
 }
 
 pub fn compare(sent: Summary, received: Summary) -> Report fails Mismatch {
   claim never panics
-  claim succeeds == (sent.layout == received.layout and sent.interval == received.interval)
-  claim if fails :different_layouts { sent.layout != received.layout }
-  claim if fails :different_intervals { sent.interval != received.interval }
+  claim if sent.layout != received.layout {
+    fails :different_layouts
+  } else if sent.coverage.first_interval != received.coverage.first_interval
+      or sent.coverage.last_interval != received.coverage.last_interval {
+    fails :different_intervals
+  } else if not sent.coverage.is_complete() {
+    fails :incomplete_sender
+  } else if not received.coverage.is_complete() {
+    fails :incomplete_receiver
+  } else {
+    succeeds
+  }
+
   claim if succeeds { result.sent == count_in(sent.banks[0]) }
   claim if succeeds { result.received == count_in(received.banks[0]) }
   claim if succeeds {
@@ -75,7 +91,13 @@ pub fn compare(sent: Summary, received: Summary) -> Report fails Mismatch {
   }
 
   if sent.layout != received.layout { fail :different_layouts }
-  if sent.interval != received.interval { fail :different_intervals }
+  if sent.coverage.first_interval != received.coverage.first_interval
+      or sent.coverage.last_interval != received.coverage.last_interval {
+    fail :different_intervals
+  }
+
+  if not sent.coverage.is_complete() { fail :incomplete_sender }
+  if not received.coverage.is_complete() { fail :incomplete_receiver }
   proof summary_is_sound(sent)
   proof summary_is_sound(received)
 

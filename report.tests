@@ -1,6 +1,6 @@
 import random
 import ./layout { Layout }
-import ./model { SmallLayout, plain_report, summary_of }
+import ./model { SmallLayout, covering, plain_report, summary_of, with_coverage }
 import ./station { Packet, Station }
 
 fn measure(layout: Layout, sent: [Packet], received: [Packet]) -> Report {
@@ -177,4 +177,25 @@ test "summaries of different intervals are refused" {
   sent = Station.new(Layout.new(), interval: 1).summary()
   received = Station.new(Layout.new(), interval: 2).summary()
   expect compare(sent, received) fails :different_intervals
+}
+
+test "runs need the same first and last interval" {
+  tables = summary_of(Layout.new(), packets_at(0, [1]))
+  run = with_coverage(tables, covering(7, 8))
+  expect compare(run, run).sent == 1
+
+  other =
+    with_coverage(tables, each(covering(7, 7), covering(8, 8), covering(6, 8), covering(7, 9)))
+  expect compare(run, other) fails :different_intervals
+  expect compare(other, run) fails :different_intervals
+}
+
+test "an incomplete summary is refused after the other checks, and the sender's first" {
+  whole = summary_of(Layout.new(), [])
+  part = with_coverage(whole, covering(0, 0, [1], 2))
+  expect compare(part, whole) fails :incomplete_sender
+  expect compare(part, part) fails :incomplete_sender
+  expect compare(whole, part) fails :incomplete_receiver
+  expect compare(part, with_coverage(whole, covering(0, 1))) fails :different_intervals
+  expect compare(part, summary_of(Layout.new(seed: 6), [])) fails :different_layouts
 }

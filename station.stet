@@ -8,6 +8,7 @@
 part proofs/station
 
 import ./bucket { Bucket }
+import ./coverage { Coverage }
 import ./layout { Layout, check_of, column_of, hash_of, sparsest_bank_is_last_to_sample }
 import ./placement {
   bank_holds, column_for, hash_for, holds, is_sampled, packets_in, summarizes, total_check,
@@ -150,7 +151,7 @@ pub fn Station.summary(self) -> Summary {
 
   banks.reverse()
   proof recorded_banks_are_nested(banks, @layout, @recorded)
-  Summary.new(@layout, @interval, banks)
+  Summary.new(@layout, Coverage.whole_interval(@interval), banks)
 }
 
 pub type CloseError = last_interval

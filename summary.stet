@@ -3,6 +3,7 @@
 import bytes { Bytes }
 import crc
 import ./bucket { Bucket }
+import ./coverage { Coverage }
 import ./layout { Layout }
 import ./rules { are_nested, are_sound, count_in, has_right_checksum, is_within }
 
@@ -11,30 +12,33 @@ const max_packets = 1 << 56
 
 const checksum_size = 4
 
-// `banks[b][c]` is the bucket of bank b in column c.
+// `interval` is the first that it covers, and `banks[b][c]` is the bucket of bank b in column c.
 pub type Summary {
   pub readonly layout: Layout,
   pub readonly interval: u64,
+  pub readonly coverage: Coverage,
   pub readonly banks: List<List<Bucket>>,
-}
-  where banks.size == layout.one_in.size
-    and banks.size >= 1
-    and (every bank in banks { bank.size == layout.buckets })
-    and is_countable(banks[0])
+} where interval == coverage.first_interval and fits_layout(banks, layout)
   // A station is proved to keep to this, and `decode` tests it.
   claim could_be_recorded(@banks)
 
 pub Summary is Equal
-Summary is Bytes
 
 internal fn Summary.new(
   take layout: Layout,
-  interval: u64,
+  take coverage: Coverage,
   take banks: List<List<Bucket>>,
 ) -> Summary {
   proved require are_nested(banks)
 
-  Summary { layout, interval, banks }
+  Summary { layout, interval: coverage.first_interval, coverage, banks }
+}
+
+fn fits_layout(banks: [List<Bucket>], layout: Layout) -> Bool {
+  banks.size == layout.one_in.size
+    and banks.size >= 1
+    and (banks.all(bank => bank.size == layout.buckets))
+    and is_countable(banks[0])
 }
 
 fn is_countable(bank: [Bucket]) -> Bool {
@@ -59,7 +63,7 @@ fn could_be_recorded(banks: [List<Bucket>]) -> Bool {
   true
 }
 
-// Returns how many packets the station recorded.
+// Returns how many packets it covers.
 pub fn Summary.packets(self) -> Int {
   claim never panics
 
@@ -72,10 +76,20 @@ DecodeError is Shown {
   fn text(self) -> Text {
     match self {
       :bad_checksum => "the summary is damaged or incomplete"
-      :invalid_summary => "the bytes aren't a summary, or its layout and buckets don't fit together"
+      :invalid_summary =>
+        "the bytes aren't a summary, or its coverage, layout or buckets are impossible"
     }
   }
 }
+
+// A complete summary of one interval is sent as this, which is all that the first version reads.
+data FirstFormat is Bytes { layout: Layout, interval: u64, banks: List<List<Bucket>> }
+
+// Any other summary is sent as this, after the marker.
+data SecondFormat is Bytes { layout: Layout, coverage: Coverage, banks: List<List<Bucket>> }
+
+// Stet's binary format reserves this byte, so the first version refuses what begins with it.
+const second_format_marker: u8 = 0xff
 
 // Returns the summary in Stet's binary format, followed by its little-endian CRC-32C. The checksum
 // is needed because nothing else would reveal a damaged time sum.
@@ -83,7 +97,17 @@ pub fn Summary.encode(self) -> List<u8> {
   claim Summary.decode(result) == self
   claim has_right_checksum(result)
 
-  var encoded = bytes.encode(self)
+  var encoded = List<u8>()
+  if @coverage == Coverage.whole_interval(@interval) {
+    encoded = bytes.encode(FirstFormat { layout: @layout, interval: @interval, banks: @banks })
+  } else {
+    encoded.push(second_format_marker)
+    bytes.encode_to(
+      SecondFormat { layout: @layout, coverage: @coverage, banks: @banks },
+      edit encoded,
+    )
+  }
+
   encoded.put_le32(crc.crc32c(0, encoded))
   encoded
 }
@@ -96,7 +120,15 @@ pub fn Summary.decode(encoded: [u8]) -> Summary fails DecodeError {
   if encoded.size < checksum_size { fail :bad_checksum }
   body = encoded[..encoded.size - checksum_size]
   if encoded.load_le32(body.size) != crc.crc32c(0, body) { fail :bad_checksum }
-  bytes.try_decode<Summary>(body) else fail :invalid_summary
+  SecondFormat { layout, coverage, banks } = read_either_format(body) else fail :invalid_summary
+  if not (fits_layout(banks, layout) and could_be_recorded(banks)) { fail :invalid_summary }
+  Summary.new(layout, coverage, banks)
+}
+
+fn read_either_format(body: [u8]) -> SecondFormat? {
+  if body.first() == second_format_marker { return bytes.try_decode<SecondFormat>(body[1..]) }
+  FirstFormat { layout, interval, banks } = try bytes.try_decode<FirstFormat>(body)
+  SecondFormat { layout, coverage: Coverage.whole_interval(interval), banks }
 }
 
 internal proof fn summary_is_sound(summary: Summary) {

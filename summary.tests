@@ -1,5 +1,5 @@
 import codec
-import ./model { SmallLayout, summary_of }
+import ./model { SmallLayout, covering, summary_of, with_coverage }
 import ./report { Delay, compare }
 import ./station { Packet, Station }
 
@@ -12,9 +12,22 @@ fn sample() -> Summary {
   station.summary()
 }
 
-test "decoding undoes encoding" (small: SmallLayout, packets: List<Packet>) {
+// One for each format.
+fn samples() -> List<Summary> {
+  [sample(), with_coverage(sample(), covering(4, 6, [0, 2], 3))]
+}
+
+fn body_of(summary: Summary) -> List<u8> {
+  encoded = summary.encode()
+  encoded[..encoded.size - checksum_size]
+}
+
+test "decoding undoes encoding" (small: SmallLayout, packets: List<Packet>, coverage: Coverage) {
   summary = summary_of(small.layout(), packets)
   expect Summary.decode(summary.encode()) == summary
+
+  covered = with_coverage(summary, coverage)
+  expect Summary.decode(covered.encode()) == covered
 }
 
 // The two ends of a cable may run different versions. These bytes are from the first one.
@@ -24,10 +37,25 @@ test "the encoding hasn't changed" {
     + "13d41b031f01006827edc4f5311f87701f6d5ec065c10283c502e9ec81ee0203420102d924defc"
   first_version = codec.from_hex(hex) else panic("it should be hex")
   expect Summary.decode(first_version) == sample() and sample().encode() == first_version
+  expect Summary.decode(first_version).coverage == covering(4, 4)
+}
+
+test "the second format hasn't changed" {
+  hex = "ff83ea41347f3eb683fe19bea0a6e108826c0245e4420002030761a103529a36af45e419e8031f"
+    + "b621a89577981d4f0183c502e9ec81ee01054101bad123b6"
+  encoded = codec.from_hex(hex) else panic("it should be hex")
+  tables = summary_of(Layout.new(1, [1]), [Packet { id: 1, time: 1000 }])
+  summary = with_coverage(tables, covering(7, 8, [0, 2], 3))
+  expect codec.hex(summary.encode()) == hex and Summary.decode(encoded) == summary
+}
+
+test "the first version's reader refuses all but one complete interval" {
+  coverage = each(covering(4, 5), covering(4, 4, [0], 2), covering(4, 5, [1], 2))
+  expect bytes.try_decode<FirstFormat>(body_of(with_coverage(sample(), coverage))) is none
 }
 
 test "any flipped bit is refused" {
-  encoded = sample().encode()
+  encoded = each(samples()).encode()
   for bit in 0..8 * encoded.size {
     var damaged = copy encoded
     damaged[bit / 8] ^= u8(1) << (bit % 8)
@@ -51,7 +79,7 @@ test "damage anywhere in a full-sized summary is refused" {
 }
 
 test "input that's cut short or too long is refused" {
-  encoded = sample().encode()
+  encoded = each(samples()).encode()
   for size in 0..encoded.size { expect Summary.decode(encoded[..size]) fails :bad_checksum }
   expect Summary.decode(encoded + [0]) fails :bad_checksum
 }
@@ -68,13 +96,14 @@ fn forge(buckets: Int, one_in: [Int], banks: [List<Bucket>]) -> List<u8> {
 
 // A link that adds a CRC-32C of its own and leaves it on makes input like the last of these.
 test "input that's cut short or too long is refused, even with a good checksum" {
-  body = bytes.encode(sample())
+  summary = each(samples())
+  body = body_of(summary)
   for size in 0..body.size {
     expect Summary.decode(with_checksum(body[..size])) fails :invalid_summary
   }
 
   expect Summary.decode(with_checksum(body + body)) fails :invalid_summary
-  expect Summary.decode(with_checksum(sample().encode())) fails :invalid_summary
+  expect Summary.decode(with_checksum(summary.encode())) fails :invalid_summary
 }
 
 test "a summary with an impossible shape or bucket is refused, even with a good checksum" {
@@ -98,6 +127,49 @@ test "a summary with an impossible shape or bucket is refused, even with a good 
     forge(1, [1, 2], [[one], [Bucket { check: 1 }]]),
     forge(1, [1], [[Bucket { count: 1, time_sum: i128(Int.max_value()) + 1 }]]),
     forge(1, [1], [[Bucket { count: 1, time_sum: i128(Int.min_value()) - 1 }]]),
+  ]
+
+  for encoded in refused { expect Summary.decode(encoded) fails :invalid_summary }
+}
+
+data LooseQueues { count: Int, present: List<Int> }
+data LooseCoverage { first_interval: u64, last_interval: u64, queues: LooseQueues }
+data LooseRun is Bytes { layout: LooseLayout, coverage: LooseCoverage, banks: List<List<Bucket>> }
+
+fn forge_run(
+  first: u64,
+  last: u64,
+  present: [Int],
+  count: Int,
+  bucket: Bucket = Bucket {},
+) -> List<u8> {
+  queues = LooseQueues { count, present }
+  coverage = LooseCoverage { first_interval: first, last_interval: last, queues }
+  run = LooseRun { layout: LooseLayout { buckets: 1, one_in: [1] }, coverage, banks: [[bucket]] }
+  with_checksum(concat([[second_format_marker], bytes.encode(run)]))
+}
+
+test "impossible coverage is refused, even with a good checksum" {
+  expect Summary.decode(forge_run(7, 8, [0, 2], 3)).coverage == covering(7, 8, [0, 2], 3)
+  expect Summary.decode(forge_run(7, 7, [4095], 4096)).coverage == covering(7, 7, [4095], 4096)
+  expect Summary.decode(forge_run(0, u64.max_value(), [0], 1)).coverage.is_complete()
+
+  refused = [
+    forge_run(8, 7, [0], 1),
+    forge_run(u64.max_value(), 0, [0], 2),
+    forge_run(7, 8, [], 0),
+    forge_run(7, 8, [0], -1),
+    forge_run(7, 8, [0], 4097),
+    forge_run(7, 8, [], 1),
+    forge_run(7, 8, [], 2),
+    forge_run(7, 8, [0, 1], 2),
+    forge_run(7, 8, [1], 1),
+    forge_run(7, 8, [3], 3),
+    forge_run(7, 8, [-1], 3),
+    forge_run(7, 8, [1, 1], 3),
+    forge_run(7, 8, [2, 0], 3),
+    // The second format's banks are held to the same rules as the first's.
+    forge_run(7, 8, [0], 1, Bucket { time_sum: 1 }),
   ]
 
   for encoded in refused { expect Summary.decode(encoded) fails :invalid_summary }
@@ -153,13 +225,16 @@ test "the fullest summaries can be decoded and compared" {
 
 // Damage seldom gets past the checksum, so this mends the checksum to reach the code behind it.
 test "a changed summary is refused, or is safe to compare" (at: u16, byte: u8) {
-  original = sample()
-  var body = bytes.encode(original)
+  var body = body_of(each(samples()))
   body[Int(at) % body.size] = byte
   changed = Summary.decode(with_checksum(body)) catch e {
     expect e == :invalid_summary
     return
   }
 
-  expect (compare(changed, changed).delay?.packets else 0) == changed.packets()
+  if changed.coverage.is_complete() {
+    expect (compare(changed, changed).delay?.packets else 0) == changed.packets()
+  } else {
+    expect compare(changed, changed) fails :incomplete_sender
+  }
 }

@@ -1,0 +1,47 @@
+// Which intervals, and which of an end's queues, a summary covers.
+
+import bytes { Bytes }
+
+pub const max_queues = 4096
+
+// The queues that are `present`, in rising order, out of an end's `count`. All of an end's queues
+// are written as queue 0 of 1, however many there were, so equal coverage is always an equal value.
+pub data Queues { count: Int, present: List<Int> }
+  where 1 <= count <= max_queues
+    and (1 <= present.size < count or present.size == count == 1)
+    and (every queue in present { 0 <= queue < count })
+    and (every i in 1..present.size { present[i - 1] < present[i] })
+
+// The same queues in each of an unbroken run of intervals.
+pub type Coverage {
+  pub readonly first_interval: u64,
+  pub readonly last_interval: u64,
+  internal readonly queues: Queues,
+} where first_interval <= last_interval
+
+pub Coverage is Equal, Bytes
+
+internal fn Coverage.new(first_interval: u64, last_interval: u64, take queues: Queues) -> Coverage {
+  require first_interval <= last_interval
+
+  Coverage { first_interval, last_interval, queues }
+}
+
+internal fn Coverage.whole_interval(interval: u64) -> Coverage {
+  Coverage.new(interval, interval, Queues { count: 1, present: [0] })
+}
+
+// Returns whether it covers all of its end's queues.
+pub fn Coverage.is_complete(self) -> Bool { @queues.count == 1 }
+
+// Returns how many queues the end has, or none if they're all covered.
+pub fn Coverage.queue_count(self) -> Int? {
+  if @is_complete() { none } else { @queues.count }
+}
+
+// Returns the queues that it doesn't cover, in rising order.
+pub fn Coverage.missing_queues(self) -> List<Int> {
+  var is_present = List.filled(@queues.count, false)
+  for queue in @queues.present { is_present[queue] = true }
+  List.filled_by(@queues.count, queue => queue).filter(queue => not is_present[queue])
+}
