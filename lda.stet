@@ -15,6 +15,7 @@ pub type LayoutError = layout.LayoutError
 
 pub type CloseError = station.CloseError
 pub type Packet = station.Packet
+pub type QueueError = station.QueueError
 pub type Station = station.Station
 
 pub type Bucket = bucket.Bucket

@@ -8,7 +8,7 @@
 part proofs/station
 
 import ./bucket { Bucket }
-import ./coverage { Coverage }
+import ./coverage { Coverage, Queues, max_queues }
 import ./layout { Layout, check_of, column_of, hash_of, sparsest_bank_is_last_to_sample }
 import ./placement {
   bank_holds, column_for, hash_for, holds, is_sampled, packets_in, summarizes, total_check,
@@ -28,6 +28,9 @@ pub data Packet { id: u64, time: Int }
 pub type Station {
   pub readonly layout: Layout,
   pub readonly interval: u64,
+  // It's number `queue`, counting from 0, of the `queue_count` stations at its end of the cable.
+  pub readonly queue: Int,
+  pub readonly queue_count: Int,
   key: u64,
   // Where a hash's row of cells starts, by the number of zero bits that the hash ends in.
   row_starts: [Size; 65],
@@ -36,16 +39,19 @@ pub type Station {
   // Every packet that it has recorded. This is only for claims, and is never stored.
   pub readonly recorded: ProofOnly<List<Packet>>,
 }
+  claim 0 <= @queue < @queue_count <= max_queues
   claim @key == @layout.key()
   claim every zeros in 0..65 {
     @row_starts[zeros] == @layout.sparsest_bank(zeros) * @layout.buckets
   }
   claim cells_hold(@cells, @layout, @recorded)
 
-// Returns a station that has recorded nothing. `interval` numbers the period that it measures.
+// Returns an end's only station, with nothing recorded. `interval` numbers the period that it
+// measures.
 pub fn Station.new(take layout: Layout, interval: u64 = 0) -> Station {
   claim never panics
   claim result.layout == layout and result.interval == interval and result.recorded.is_empty()
+  claim result.queue == 0 and result.queue_count == 1
 
   var row_starts: [Size; 65] = [0; 65]
   for zeros in 0..65 {
@@ -54,7 +60,47 @@ pub fn Station.new(take layout: Layout, interval: u64 = 0) -> Station {
 
   cells = List.filled(layout.bank_count() * layout.buckets, Bucket {})
   key = layout.key()
-  Station { layout, interval, key, row_starts, cells, recorded: proof_only([]) }
+  Station {
+    layout,
+    interval,
+    queue: 0,
+    queue_count: 1,
+    key,
+    row_starts,
+    cells,
+    recorded: proof_only([]),
+  }
+}
+
+pub type QueueError = bad_queue_count | bad_queue
+
+QueueError is Shown {
+  fn text(self) -> Text {
+    match self {
+      :bad_queue_count => "an end needs from 1 to {max_queues} queues"
+      :bad_queue => "a queue's number must be from 0 to one less than the number of queues"
+    }
+  }
+}
+
+// Returns a station for one of an end's queues, with nothing recorded.
+pub fn Station.for_queue(
+  take layout: Layout,
+  queue: Int,
+  queue_count: Int,
+  interval: u64 = 0,
+) -> Station fails QueueError {
+  claim never panics
+  claim succeeds == (0 <= queue < queue_count <= 4096)
+  claim if succeeds {
+    result.layout == layout and result.interval == interval and result.recorded.is_empty()
+  }
+
+  claim if succeeds { result.queue == queue and result.queue_count == queue_count }
+
+  if not (1 <= queue_count <= max_queues) { fail :bad_queue_count }
+  if not (0 <= queue < queue_count) { fail :bad_queue }
+  Station { ..Station.new(layout, interval), queue, queue_count }
 }
 
 pub fn Station.record(edit self, packet: Packet) {
@@ -62,6 +108,7 @@ pub fn Station.record(edit self, packet: Packet) {
   claim never panics except [Bucket.add]
   claim @recorded == old @recorded + [packet]
   claim @layout == old @layout and @interval == old @interval
+  claim @queue == old @queue and @queue_count == old @queue_count
 
   hash = hash_of(packet.id, @key)
   column = column_of(hash, u32(@layout.buckets))
@@ -76,6 +123,7 @@ pub simd fn Station.record_all(edit self, packets: [Packet]) {
   claim never panics except [Bucket.add]
   claim @recorded == old @recorded + packets
   claim @layout == old @layout and @interval == old @interval
+  claim @queue == old @queue and @queue_count == old @queue_count
 
   key = @key
   buckets = u32(@layout.buckets)
@@ -122,6 +170,8 @@ pub fn Station.summary(self) -> Summary {
   claim never panics except [Bucket.absorb, Summary.new]
   claim summarizes(result, @recorded)
   claim result.layout == @layout and result.interval == @interval
+  claim result.coverage.last_interval == @interval
+  claim result.coverage.queues.count == @queue_count and result.coverage.queues.present == [@queue]
 
   width = @layout.buckets
   var banks = List<List<Bucket>>(), running = List.filled(width, Bucket {})
@@ -151,7 +201,8 @@ pub fn Station.summary(self) -> Summary {
 
   banks.reverse()
   proof recorded_banks_are_nested(banks, @layout, @recorded)
-  Summary.new(@layout, Coverage.whole_interval(@interval), banks)
+  queues = Queues { count: @queue_count, present: [@queue] }
+  Summary.new(@layout, Coverage.new(@interval, @interval, queues), banks)
 }
 
 pub type CloseError = last_interval
@@ -170,7 +221,7 @@ pub fn Station.close_interval(edit self) -> Summary fails CloseError {
   }
 
   claim if succeeds { @recorded.is_empty() and @interval == old @interval + 1 }
-  claim @layout == old @layout
+  claim @layout == old @layout and @queue == old @queue and @queue_count == old @queue_count
 
   if @interval == u64.max_value() { fail :last_interval }
   closed = @summary()

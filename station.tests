@@ -93,15 +93,17 @@ test "closing an interval loses no packet, and carries none into the next" (
   intervals: List<List<Packet>>,
 ) {
   layout = small.layout()
-  var station = Station.new(layout, interval: 7)
+  (queue, count) = each((0, 1), (2, 5))
+  var station = Station.for_queue(layout, queue, count, interval: 7)
   for n, packets in intervals {
-    var fresh = Station.new(layout, interval: u64(7 + n))
+    var fresh = Station.for_queue(layout, queue, count, interval: u64(7 + n))
     fresh.record_all(packets)
     station.record_all(packets)
     expect station.close_interval() == fresh.summary()
   }
 
-  expect station.summary() == Station.new(layout, interval: u64(7 + intervals.size)).summary()
+  next = Station.for_queue(layout, queue, count, interval: u64(7 + intervals.size))
+  expect station.summary() == next.summary()
 }
 
 test "the largest interval can't be closed, and keeps its packets" {
@@ -116,4 +118,22 @@ test "the largest interval can't be closed, and keeps its packets" {
   expect station.close_interval() fails :last_interval
   expect station.summary() == before and before.packets() == 2
   expect before.interval == u64.max_value()
+}
+
+test "a queue's summary covers just that queue and interval" {
+  coverage = Station.for_queue(Layout.new(), 4095, 4096, interval: 7).summary().coverage
+  expect coverage.first_interval == 7 and coverage.last_interval == 7
+  expect not coverage.is_complete() and coverage.queue_count() == 4096
+  expect coverage.missing_queues() == List.filled_by(4095, queue => queue)
+}
+
+test "a plain station is queue 0 of 1" {
+  summary = Station.new(Layout.new(), interval: 7).summary()
+  expect summary == Station.for_queue(Layout.new(), 0, 1, interval: 7).summary()
+  expect summary.coverage.is_complete()
+}
+
+test "an impossible queue is refused" {
+  expect Station.for_queue(Layout.new(), each(2, -1), 2) fails :bad_queue
+  expect Station.for_queue(Layout.new(), 0, each(0, -1, 4097)) fails :bad_queue_count
 }
