@@ -3,6 +3,7 @@
 import ./bucket { Bucket }
 import ./coverage { Coverage, Queues }
 import ./layout { Layout }
+import ./merge { MergeError }
 import ./report { BankReport, Delay, Report }
 import ./station { Packet, Station }
 import ./summary { Summary }
@@ -104,4 +105,48 @@ fn plain_delay(ids: Set<u64>, sent: [Packet], received: [Packet]) -> Delay? {
   }
 
   Delay { total, packets: sent.count(packet => ids.has(packet.id)) }
+}
+
+// Follows the rules for a merge one by one, looking at every pair of parts and every interval.
+pub fn plain_merge(parts: [Coverage]) -> Coverage fails MergeError {
+  if parts.is_empty() { fail :nothing_to_merge }
+
+  var sharing = List<(Coverage, Coverage)>()
+  for i, a in parts {
+    for b in parts[..i] {
+      if intervals_of(a).any(interval => intervals_of(b).has(interval)) { sharing.push((a, b)) }
+    }
+  }
+
+  for (a, b) in sharing {
+    if not a.is_complete() and not b.is_complete() and a.queue_count() != b.queue_count() {
+      fail :different_queue_counts
+    }
+  }
+
+  for (a, b) in sharing {
+    if a.is_complete() or b.is_complete() { fail :overlap }
+    if a.queues.present.any(queue => b.queues.present.has(queue)) { fail :overlap }
+  }
+
+  var intervals = parts.flat_map(intervals_of).sorted()
+  intervals.dedup()
+  (first, last) = (intervals[0], intervals[intervals.size - 1])
+  if last - first != u64(intervals.size - 1) { fail :gap }
+
+  had = intervals.map(interval => {
+    here = parts.filter(part => intervals_of(part).has(interval))
+    (here[0].queues.count, here.flat_map(part => copy part.queues.present).sorted())
+  })
+
+  if had.all(((count, present)) => present.size == count) { return covering(first, last) }
+  if had.any(queues => queues != had[0]) { fail :gap }
+  covering(first, last, had[0].1, had[0].0)
+}
+
+fn intervals_of(part: Coverage) -> List<u64> {
+  List.filled_by(
+    Int(part.last_interval - part.first_interval) + 1,
+    n => part.first_interval + u64(n),
+  )
 }
