@@ -6,6 +6,7 @@ pub module
 import ./bucket
 import ./coverage
 import ./layout
+import ./merge as merging
 import ./report
 import ./station
 import ./summary
@@ -23,10 +24,19 @@ pub type Coverage = coverage.Coverage
 pub type DecodeError = summary.DecodeError
 pub type Summary = summary.Summary
 
+pub type MergeError = merging.MergeError
+
 pub type BankReport = report.BankReport
 pub type Delay = report.Delay
 pub type Mismatch = report.Mismatch
 pub type Report = report.Report
+
+// Combines one end's summaries, in any order, into one that covers just what they covered.
+pub fn merge(summaries: [Summary]) -> Summary fails MergeError {
+  claim same as merging.merge
+
+  merging.merge(summaries)
+}
 
 // Measures the cable from complete summaries of the same intervals at its two ends.
 pub fn compare(sent: Summary, received: Summary) -> Report fails Mismatch {

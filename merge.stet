@@ -1,20 +1,47 @@
 // Combines one end's summaries of different queues and intervals.
 
+import ./bucket { Bucket }
 import ./coverage { Coverage, Queues }
+import ./summary { Summary, max_packets }
 
 // A merge is refused with the first of these that applies.
-pub type MergeError = nothing_to_merge | different_queue_counts | overlap | gap
+pub type MergeError =
+  | nothing_to_merge
+  | different_layouts
+  | different_queue_counts
+  | overlap
+  | gap
+  | too_many_packets
 
 MergeError is Shown {
   fn text(self) -> Text {
     match self {
       :nothing_to_merge => "there are no summaries to merge"
+      :different_layouts => "the summaries have different buckets, sampling rates or seeds"
       :different_queue_counts => "two summaries of the same interval have different queue counts"
       :overlap => "two summaries cover the same queue in the same interval"
       :gap =>
         "the intervals aren't an unbroken run that's complete, or has the same queues throughout"
+      :too_many_packets => "the merged summary would have over 2^56 packets"
     }
   }
+}
+
+pub fn merge(summaries: [Summary]) -> Summary fails MergeError {
+  if summaries.any(summary => summary.layout != summaries[0].layout) { fail :different_layouts }
+  coverage = merge_coverage(summaries.map(summary => summary.coverage))
+  if summaries.sum(summary => i128(summary.packets())) > max_packets { fail :too_many_packets }
+
+  var banks = summaries[0].banks
+  for summary in summaries[1..] {
+    for bank, buckets in summary.banks { absorb_bank(edit banks[bank], buckets) }
+  }
+
+  Summary.new(summaries[0].layout, coverage, banks)
+}
+
+fn absorb_bank(edit bank: [Bucket], other: [Bucket]) {
+  for column, bucket in other { bank[column].absorb(bucket) }
 }
 
 // Returns just what the parts cover between them.

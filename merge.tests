@@ -1,5 +1,7 @@
 import random
-import ./model { covering, plain_merge }
+import ./model { SmallLayout, covering, plain_merge, summary_of, with_coverage }
+import ./layout { Layout }
+import ./station { Packet }
 
 fn expect_plain_merge(parts: [Coverage]) {
   expected = plain_merge(parts) catch reason {
@@ -84,4 +86,57 @@ test "the longest runs merge without visiting each interval" {
   expect merge_coverage(parts) == covering(0, top)
   expect merge_coverage(parts[..2]) fails :gap
   expect merge_coverage([covering(0, top), covering(top, top)]) fails :overlap
+}
+
+// Merges runs of neighbors where that's allowed, some by way of their bytes, until one is left.
+fn merge_in_groups(take summaries: List<Summary>, edit rng: random.Rng) -> Summary {
+  for _ in 0..3 * summaries.size {
+    from = rng.below(summaries.size)
+    to = from + 1 + rng.below(min(summaries.size - from, 4))
+    group = merge(summaries[from..to]) catch :gap { continue }
+    summaries.remove_range(from, to)
+    summaries.insert(from, if rng.chance(0.5) { group } else { Summary.decode(group.encode()) })
+  }
+
+  rng.shuffle(edit summaries)
+  merge(summaries)
+}
+
+test "merged tables are one station's, in any order or grouping" (
+  small: SmallLayout,
+  packets: List<Packet>,
+  seed: u16,
+) {
+  var rng = random.new(seed)
+  layout = small.layout()
+  whole = each(covering(0, 3), covering(1, 3, [0, 2, 3], 4))
+  parts = cut_up(whole, edit rng)
+  var shares = List.filled(parts.size, List<Packet>())
+  for packet in packets { shares[rng.below(parts.size)].push(packet) }
+
+  summaries =
+    List.filled_by(parts.size, i => with_coverage(summary_of(layout, shares[i]), parts[i]))
+  expected = with_coverage(summary_of(layout, packets), whole)
+  expect merge(summaries) == expected and merge([expected]) == expected
+  expect merge_in_groups(summaries, edit rng) == expected
+}
+
+fn decoded_with(interval: u64, count: Size, time: Int = 0) -> Summary {
+  banks: List<List<Bucket>> = [[Bucket { count, time_sum: i128(count) * time }]]
+  Summary.decode(Summary.new(Layout.new(1, [1]), covering(interval, interval), banks).encode())
+}
+
+test "a merge can have 2^56 packets of any times, but no more" {
+  time = each(Int.min_value(), Int.max_value())
+  fullest = merge([decoded_with(7, (1 << 56) - 1, time), decoded_with(8, 1, time)])
+  expect fullest.packets() == 1 << 56 and fullest.banks[0][0].time_sum == i128(time) * (1 << 56)
+  expect merge([decoded_with(7, 1 << 56), decoded_with(8, 1)]) fails :too_many_packets
+
+  // These add up to more than 64 bits can count.
+  expect merge(List.filled_by(256, n => decoded_with(u64(n), 1 << 56))) fails :too_many_packets
+}
+
+test "too many packets is the last reason" {
+  expect merge([decoded_with(7, 1 << 56), decoded_with(9, 1)]) fails :gap
+  expect merge([decoded_with(7, 1 << 56), decoded_with(7, 1)]) fails :overlap
 }

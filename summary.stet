@@ -8,7 +8,7 @@ import ./layout { Layout }
 import ./rules { are_nested, are_sound, count_in, has_right_checksum, is_within }
 
 // The most that a Size can count.
-const max_packets = 1 << 56
+internal const max_packets = 1 << 56
 
 const checksum_size = 4
 
