@@ -1,0 +1,149 @@
+// Measurements with several queues and intervals, through the package's own calls.
+
+import codec
+
+fn packet(id: u64, time: Int) -> Packet { Packet { id, time } }
+
+fn queue(
+  number: Int,
+  count: Int,
+  packets: [Packet] = [],
+  interval: u64 = 7,
+  layout: Layout = Layout.new(),
+) -> Summary {
+  var recorder = Station.for_queue(layout, number, count, interval)
+  recorder.record_all(packets)
+  recorder.summary()
+}
+
+fn whole(interval: u64) -> Summary { Station.new(Layout.new(), interval).summary() }
+
+fn every_order(summaries: [Summary]) -> List<List<Summary>> {
+  var orders: List<List<Summary>> = [[]]
+  for item in summaries {
+    orders = orders.flat_map(order => {
+      List.filled_by(order.size + 1, at => order[..at] + [item] + order[at..])
+    })
+  }
+
+  orders
+}
+
+fn is_run(merged: Summary, first: u64, last: u64) -> Bool {
+  merged.coverage.first_interval == first and merged.coverage.last_interval == last
+}
+
+fn senders() -> List<Summary> {
+  [queue(0, 2, [packet(1, 1000), packet(3, 1020)]), queue(1, 2, [packet(2, 1010), packet(4, 1030)])]
+}
+
+fn receivers() -> List<Summary> {
+  [
+    queue(0, 3, [packet(4, 1110), packet(1, 1050)]),
+    queue(1, 3),
+    queue(2, 3, [packet(2, 1070), packet(3, 1090)]),
+  ]
+}
+
+test "the two ends may spread their packets differently" {
+  found = compare(merge(each(every_order(senders()))), merge(each(every_order(receivers()))))
+  expect found.sent == 4 and found.received == 4
+  expect found.delay == Delay { total: 260, packets: 4 }
+}
+
+test "a packet that reaches no queue is lost" {
+  arrived = receivers()[..2] + [queue(2, 3, [packet(3, 1090)])]
+  found = compare(merge(senders()), merge(arrived))
+  expect found.lost() == 1 and found.delay == Delay { total: 200, packets: 3 }
+}
+
+test "there's no report while a queue is missing, even an empty one" {
+  sent = merge(senders())
+  queues = receivers()
+  partial = merge([queues[0], queues[2]])
+  decoded = Summary.decode(partial.encode())
+  for received in [partial, decoded] {
+    expect not received.coverage.is_complete() and received.coverage.queue_count() == 3
+    expect received.coverage.missing_queues() == [1]
+    expect compare(sent, received) fails :incomplete_receiver
+  }
+
+  expect compare(sent, merge([decoded, queues[1]])) == compare(sent, merge(queues))
+  expect merge([decoded, queues[2]]) fails :overlap
+}
+
+// Returns the summaries of intervals 0 and 1 at an end whose clock divides them.
+fn split_by_clock(delay: Int) -> List<Summary> {
+  var recorder = Station.new(Layout.new()), summaries = List<Summary>()
+  for id in 0..3000 {
+    time = 100 * id + delay
+    if time >= 200_000 and summaries.is_empty() { summaries.push(recorder.close_interval()) }
+    recorder.record(packet(u64(id), time))
+  }
+
+  summaries + [recorder.summary()]
+}
+
+test "merging intervals recovers the packets that crossed between them" {
+  sent = split_by_clock(0)
+  received = split_by_clock(50_000)
+
+  early = compare(sent[0], received[0])
+  expect early.lost() == 500 and early.delay == Delay { total: 15_850_000, packets: 317 }
+
+  late = compare(sent[1], received[1])
+  expect late.lost() == -500 and late.delay == Delay { total: 11_050_000, packets: 221 }
+
+  both = compare(merge(sent), merge(received))
+  expect both.sent == 3000 and both.lost() == 0
+  expect both.delay == Delay { total: 150_000_000, packets: 3000 }
+  expect compare(merge(sent), received[0]) fails :different_intervals
+}
+
+test "one interval's merged queues encode as the first version's one station did" {
+  tiny = Layout.new(1, [1], seed: 5)
+  packets = [packet(1, 1000), packet(2, 1010)]
+  merged = merge([queue(0, 2, packets[..1], layout: tiny), queue(1, 2, packets[1..], layout: tiny)])
+  expect merged == queue(0, 1, packets, layout: tiny)
+  expect codec.hex(merged.encode())
+    == "83a54b347f3eb60761a103529a36af45e419da071f93d42e6ac82458540283c502e9ec81ee010541011451341e"
+}
+
+test "an end's queue count may change between complete intervals" {
+  seventh = List.filled_by(2, n => queue(n, 2, [packet(u64(n), n)]))
+  eighth = List.filled_by(3, n => queue(n, 3, [packet(u64(2 + n), n)], interval: 8))
+  run = merge([merge(seventh), merge(eighth)])
+  expect run.coverage.is_complete() and is_run(run, 7, 8) and run.packets() == 5
+  for order in every_order(seventh + eighth) {
+    expect merge(order) == run
+    expect merge(order[1..]) fails :gap
+  }
+}
+
+test "an incomplete run has the same queues throughout" {
+  run = merge([queue(0, 2), queue(0, 2, interval: 8)])
+  expect is_run(run, 7, 8) and run.coverage.missing_queues() == [1]
+  expect merge([run, queue(1, 2)]) fails :gap
+
+  completed = merge([run, queue(1, 2), queue(1, 2, interval: 8)])
+  expect is_run(completed, 7, 8) and completed.coverage.is_complete()
+  expect merge([queue(0, 2), queue(0, 3, interval: 8)]) fails :gap
+}
+
+test "each reason to refuse a merge" {
+  expect merge([]) fails :nothing_to_merge
+  expect merge([whole(7), queue(0, 1, layout: Layout.new(seed: 6))]) fails :different_layouts
+  expect merge([queue(0, 2), queue(0, 3)]) fails :different_queue_counts
+  expect merge([whole(7), queue(1, 2)]) fails :overlap
+  expect merge([whole(7), whole(9)]) fails :gap
+  expect merge([whole(7), whole(7), whole(9)]) fails :overlap
+  expect merge([whole(u64.max_value()), whole(0)]) fails :gap
+}
+
+test "the first reason is given, even if it's in the last interval" {
+  faults = [whole(1), whole(3), whole(3), queue(0, 2), queue(1, 3)]
+  other_layout = queue(0, 1, interval: 8, layout: Layout.new(seed: 6))
+  expect merge(faults + [other_layout]) fails :different_layouts
+  for order in every_order(faults) { expect merge(order) fails :different_queue_counts }
+  expect merge(faults[..4]) fails :overlap
+}
