@@ -27,6 +27,29 @@ fn per_packet(spent: Duration) -> Text {
   "{(spent.float_seconds() * 1e9 / F64(batch_size * batch_count)).to_fixed(2)} ns a packet"
 }
 
+// Times the merge of a minute of one-second summaries from 64 queues.
+fn time_merge() {
+  var summaries = List<Summary>()
+  for queue in 0..64 {
+    var station = Station.for_queue(Layout.new(), queue, 64)
+    for _ in 0..60 {
+      station.record_all(List.filled_by(1000, n => Packet {
+        id: u64(1000 * summaries.size + n),
+        time: n,
+      }))
+
+      summaries.push(station.close_interval())
+    }
+  }
+
+  start = Clock.monotonic()
+  merged = lda.merge(summaries)
+  spent = Clock.monotonic() - start
+  Console.print(
+    "merge 64 queues over 60 intervals: {spent} for {merged.packets().with_commas()} packets"
+  )
+}
+
 fn main() {
   (singly, singly_spent) = record_second((edit station, packets) => {
     for packet in packets { station.record(packet) }
@@ -44,4 +67,5 @@ fn main() {
   spent = Clock.monotonic() - start
   Console.print("encode, decode and compare: {spent} for {encoded.size.with_commas()} bytes")
   Console.print("{report.sent.with_commas()} packets sent, and {report.lost()} lost")
+  time_merge()
 }
