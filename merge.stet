@@ -1,7 +1,12 @@
 // Combines one end's summaries of different queues and intervals.
 
+part proofs/merge
+
 import ./bucket { Bucket }
 import ./coverage { Coverage, Queues }
+import ./layout { Layout }
+import ./merge_rules { are_sums, bucket_at, is_sum_at }
+import ./rules { are_nested, is_nested_at }
 import ./summary { Summary, max_packets }
 
 // A merge is refused with the first of these that applies.
@@ -28,20 +33,54 @@ MergeError is Shown {
 }
 
 pub fn merge(summaries: [Summary]) -> Summary fails MergeError {
+  claim if succeeds {
+    every summary in summaries { summary.layout == result.layout }
+  }
+
+  claim if succeeds { are_sums(result.banks, summaries) }
+
   if summaries.any(summary => summary.layout != summaries[0].layout) { fail :different_layouts }
   coverage = merge_coverage(summaries.map(summary => summary.coverage))
   if summaries.sum(summary => i128(summary.packets())) > max_packets { fail :too_many_packets }
 
-  var banks = summaries[0].banks
-  for summary in summaries[1..] {
-    for bank, buckets in summary.banks { absorb_bank(edit banks[bank], buckets) }
+  layout = summaries[0].layout
+  Summary.new(layout, coverage, sum_banks(layout, summaries))
+}
+
+fn sum_banks(layout: Layout, summaries: [Summary]) -> List<List<Bucket>> {
+  proved require every summary in summaries { summary.layout == layout }
+  claim has_shape(result, layout) and are_sums(result, summaries) and are_nested(result)
+
+  var banks = List.filled(layout.bank_count(), List.filled(layout.buckets, Bucket {}))
+  for at, summary in summaries {
+    invariant has_shape(banks, layout) and are_sums(banks, summaries[..at]) and are_nested(banks)
+
+    spec before = banks
+    for bank in 0..layout.bank_count() {
+      invariant has_shape(banks, layout)
+      invariant every b in 0..bank { is_bank_sum(banks[b], before[b], summary.banks[b]) }
+      invariant every b in bank..banks.size { banks[b] == before[b] }
+
+      absorb_bank(edit banks[bank], summary.banks[bank])
+    }
+
+    proof sums_with_one_more(before, banks, summaries[..at], summary)
+    prove summaries[..at + 1] == summaries[..at] + [summary]
   }
 
-  Summary.new(summaries[0].layout, coverage, banks)
+  banks
 }
 
 fn absorb_bank(edit bank: [Bucket], other: [Bucket]) {
-  for column, bucket in other { bank[column].absorb(bucket) }
+  proved require bank.size == other.size
+  claim is_bank_sum(bank, old bank, other)
+
+  for column, bucket in other {
+    invariant every c in 0..column { is_sum(bank[c], (old bank)[c], other[c]) }
+    invariant every c in column..bank.size { bank[c] == (old bank)[c] }
+
+    bank[column].absorb(bucket)
+  }
 }
 
 // Returns just what the parts cover between them.

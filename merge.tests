@@ -1,6 +1,5 @@
 import random
 import ./model { SmallLayout, covering, plain_merge, summary_of, with_coverage }
-import ./layout { Layout }
 import ./station { Packet }
 
 fn expect_plain_merge(parts: [Coverage]) {

@@ -6,6 +6,8 @@ import crc
 import ./bucket { Bucket }
 import ./layout { Layout, check_of, checks_differ }
 import ./lda
+import ./merge { merge }
+import ./merge_rules { are_sums, bucket_at, is_sum_at }
 import ./placement {
   belongs_in, column_for, hash_for, holds, is_sampled, packets_in, summarizes, total_check,
   total_time,
@@ -258,6 +260,43 @@ pub proof fn one_impostor_is_caught(
   checks_differ(lost.id, impostor.id, layout.key())
   check_sums_ids(layout, departures, ids_of(others) + [lost.id])
   check_sums_ids(layout, arrivals, ids_of(others) + [impostor.id])
+}
+
+// If each summary holds its share of some packets, their merge holds all of those packets. That's
+// also what this requires of a summary, so it applies to merges of merges, however they're grouped.
+pub proof fn merging_keeps_every_packet(
+  summaries: [Summary],
+  shares: [List<Packet>],
+  packets: [Packet],
+) {
+  require shares.size == summaries.size
+  require every i, summary in summaries { summarizes(summary, shares[i]) }
+  require is_permutation(packets, shares.flat_map(share => share))
+  claim if merge(summaries) returns merged { summarizes(merged, packets) }
+
+  if merge(summaries) returns merged {
+    spec layout = merged.layout
+    prove every bank in 0..layout.one_in.size {
+      every column in 0..layout.buckets {
+        holds(merged.banks[bank][column], layout, packets_in(layout, bank, column, packets))
+      }
+    } by {
+      buckets_sum_their_shares(layout, summaries, shares, bank, column)
+      totals_ignore_order(layout, bank, column, packets, shares.flat_map(share => share))
+      prove is_sum_at(merged.banks[bank][column], summaries, bank, column)
+    }
+  }
+}
+
+// Summaries of the same packets have the same tables. So a merge's tables are those of one station
+// that recorded all of its packets.
+pub proof fn packets_decide_the_tables(one: Summary, other: Summary, packets: [Packet]) {
+  require one.layout == other.layout, summarizes(one, packets), summarizes(other, packets)
+  claim one.banks == other.banks
+
+  prove every bank in 0..one.banks.size { one.banks[bank] == other.banks[bank] } by {
+    prove every c in 0..one.layout.buckets { one.banks[bank][c] == other.banks[bank][c] }
+  }
 }
 
 spec fn ids_of(packets: [Packet]) -> [u64] { packets.map(packet => packet.id) }

@@ -165,3 +165,54 @@ proof fn check_sums_ids(layout: Layout, packets: [Packet], ids: [u64]) {
   prove total_check(layout, packets)
     == ids_of(packets).sum(id => Int(check_of(hash_for(layout, id))))
 }
+
+proof fn buckets_sum_their_shares(
+  layout: Layout,
+  summaries: [Summary],
+  shares: [List<Packet>],
+  bank: Int,
+  column: Int,
+) {
+  require shares.size == summaries.size,
+    0 <= bank < layout.one_in.size,
+    0 <= column < layout.buckets
+  require every i, summary in summaries {
+    summary.layout == layout and summarizes(summary, shares[i])
+  }
+
+  decreases summaries.size
+
+  spec inside = packets_in(layout, bank, column, shares.flat_map(share => share))
+  claim summaries.sum(summary => bucket_at(summary, bank, column).count) == inside.size
+  claim summaries.sum(summary => bucket_at(summary, bank, column).time_sum) == total_time(inside)
+  claim summaries.sum(summary => bucket_at(summary, bank, column).check) % (1 << 64)
+    == total_check(layout, inside) % (1 << 64)
+
+  if summaries.size > 0 {
+    spec n = summaries.size - 1
+    buckets_sum_their_shares(layout, summaries[..n], shares[..n], bank, column)
+    spec earlier = packets_in(layout, bank, column, shares[..n].flat_map(share => share))
+    spec own = packets_in(layout, bank, column, shares[n])
+    prove shares.flat_map(share => share) == shares[..n].flat_map(share => share) + shares[n]
+    prove inside == earlier + own
+    prove holds(bucket_at(summaries[n], bank, column), layout, own)
+    prove total_check(layout, inside) == total_check(layout, earlier) + total_check(layout, own)
+  }
+}
+
+proof fn totals_ignore_order(
+  layout: Layout,
+  bank: Int,
+  column: Int,
+  packets: [Packet],
+  shuffled: [Packet],
+) {
+  require is_permutation(packets, shuffled)
+
+  spec here = packets_in(layout, bank, column, packets)
+  spec there = packets_in(layout, bank, column, shuffled)
+  claim here.size == there.size and total_time(here) == total_time(there)
+  claim total_check(layout, here) == total_check(layout, there)
+
+  prove is_permutation(here, there)
+}
