@@ -5,7 +5,10 @@ part proofs/merge
 import ./bucket { Bucket }
 import ./coverage { Coverage, Queues }
 import ./layout { Layout }
-import ./merge_rules { are_sums, bucket_at, is_sum_at }
+import ./merge_rules {
+  add_up_to, are_apart, are_sums, bucket_at, clash, counts_agree, has_gap, has_no_overlap,
+  has_queue, have_throughout, is_sum_at, is_union, parts_in, times_covered,
+}
 import ./rules { are_nested, is_nested_at }
 import ./summary { Summary, max_packets }
 
@@ -85,8 +88,22 @@ fn absorb_bank(edit bank: [Bucket], other: [Bucket]) {
 
 // Returns just what the parts cover between them.
 fn merge_coverage(parts: [Coverage]) -> Coverage fails MergeError {
+  claim never panics
+  claim if parts.is_empty() {
+    fails :nothing_to_merge
+  } else if not counts_agree(parts) {
+    fails :different_queue_counts
+  } else if not has_no_overlap(parts) {
+    fails :overlap
+  } else if has_gap(parts) {
+    fails :gap
+  } else {
+    succeeds and is_union(result, parts)
+  }
+
   if parts.is_empty() { fail :nothing_to_merge }
   sorted = parts.sorted_by(part => part.first_interval)
+  proof order_of_parts_is_ignored(parts, sorted)
   if has_different_counts(sorted) { fail :different_queue_counts }
   join(sorted)
 }
@@ -94,8 +111,23 @@ fn merge_coverage(parts: [Coverage]) -> Coverage fails MergeError {
 // Returns whether two incomplete parts share an interval but not a queue count. The parts are in
 // order of their first intervals, so one that meets any earlier part meets the one that ends last.
 fn has_different_counts(parts: [Coverage]) -> Bool {
+  proved require are_in_order(parts)
+  claim result == not counts_agree(parts)
+
   var ends_last: Int? = none
   for at, part in parts {
+    invariant every i in 0..at {
+      every j in 0..at { not clash(parts[i], parts[j]) }
+    }
+
+    invariant if ends_last is some(earlier) {
+      0 <= earlier < at and parts[earlier].queues.count != 1 and every i in 0..at {
+        parts[i].queues.count == 1 or parts[i].last_interval <= parts[earlier].last_interval
+      }
+    } else {
+      every i in 0..at { parts[i].queues.count == 1 }
+    }
+
     if part.is_complete() { continue }
     if ends_last is some(earlier) and parts[earlier].last_interval >= part.first_interval {
       if parts[earlier].queues.count != part.queues.count { return true }
@@ -111,27 +143,73 @@ fn has_different_counts(parts: [Coverage]) -> Bool {
 // Joins parts that are in order of their first intervals. A run can have 2^64 intervals, so this
 // only looks at those where a part begins or has just ended.
 fn join(parts: [Coverage]) -> Coverage fails MergeError {
+  proved require parts.size > 0, are_in_order(parts), counts_agree(parts)
+  claim never panics
+  claim if has_no_overlap(parts) { succeeds or fails :gap } else { fails :overlap }
+  claim if succeeds { is_union(result, parts) }
+  claim if fails :gap { has_gap(parts) }
+
   first = parts[0].first_interval
-  var last = first
-  for part in parts { last = max(last, part.last_interval) }
+  last = parts.map(part => part.last_interval).max() else panic("there are parts")
+  prove every part in parts { first <= part.first_interval and part.last_interval <= last }
+  prove any part in parts { part.last_interval == last }
 
   // `common` is the queues that each interval so far has had, or none if there's been a gap. The
   // search goes on after a gap, since an overlap is the reason to give.
   var at = first, next = 0, current = List<Coverage>(), common: Queues? = none
   loop {
-    current.retain(part => part.last_interval >= at)
+    invariant first <= at <= last and 0 <= next <= parts.size
+    invariant every i in 0..next { parts[i].first_interval <= at }
+    invariant every i in next..parts.size { parts[i].first_interval >= at }
+    invariant current == parts[..next].filter(part => part.last_interval >= at)
+    invariant every interval in 0..Int(at) { are_apart(parts_in(parts, interval)) }
+    invariant at == first or every other: Queues {
+      have_throughout(parts, first, at, other) == (common == other)
+    }
+
     while next < parts.size and parts[next].first_interval == at {
+      invariant 0 <= next <= parts.size
+      invariant every i in 0..next { parts[i].first_interval <= at }
+      invariant every i in next..parts.size { parts[i].first_interval >= at }
+      invariant current == parts[..next].filter(part => part.last_interval >= at)
+
       current.push(parts[next])
       next += 1
     }
 
+    var unchanged_to = if next < parts.size { parts[next].first_interval - 1 } else { last }
+    for i, part in current {
+      invariant at <= unchanged_to <= last
+      invariant every j in next..parts.size { parts[j].first_interval > unchanged_to }
+      invariant every j in 0..i { current[j].last_interval >= unchanged_to }
+
+      unchanged_to = min(unchanged_to, part.last_interval)
+    }
+
+    proof nothing_changes_until(parts, next, current, at, unchanged_to)
+    prove parts_in(parts, at) == current
     queues = queues_of(current)
     if at == first { common = queues } else if queues != common { common = none }
+    prove every other: Queues {
+      have_throughout(parts, first, unchanged_to + 1, other) == (common == other)
+    }
 
-    var unchanged_to = if next < parts.size { parts[next].first_interval - 1 } else { last }
-    for part in current { unchanged_to = min(unchanged_to, part.last_interval) }
+    prove every interval in 0..unchanged_to + 1 { are_apart(parts_in(parts, interval)) }
+
     if unchanged_to == last { break }
+    proof ended_parts_stay_ended(parts[..next], at, unchanged_to + 1)
     at = unchanged_to + 1
+    current.retain(part => part.last_interval >= at)
+  }
+
+  prove every interval in last + 1..1 << 64 { parts_in(parts, interval).size == 0 }
+  prove every whole: Coverage {
+    if is_union(whole, parts) {
+      whole.first_interval == first and whole.last_interval == last
+    }
+  } by {
+    prove parts_in(parts, whole.first_interval).size > 0
+    prove parts_in(parts, whole.last_interval).size > 0
   }
 
   Coverage.new(first, last, common else fail :gap)
@@ -139,17 +217,57 @@ fn join(parts: [Coverage]) -> Coverage fails MergeError {
 
 // Returns the queues that one interval's parts have between them, or none if it has no parts.
 fn queues_of(parts: [Coverage]) -> Queues? fails MergeError {
+  proved require have_one_count(parts)
+  claim never panics
+  claim if are_apart(parts) { succeeds } else { fails :overlap }
+  claim if succeeds {
+    every other: Queues { add_up_to(parts, other) == (result == other) }
+  }
+
   count = (try parts.first()).queues.count
   var is_present = List.filled(count, false)
-  for part in parts {
+  for at, part in parts {
+    invariant every i in 0..at { parts[i].queues.count == count }
+    invariant is_present.size == count and (count > 1 or at <= 1)
+    invariant every q in 0..count {
+      times_covered(parts[..at], q) == if is_present[q] { 1 } else { 0 }
+    }
+
+    prove if part.queues.count != count {
+      times_covered(parts, max(part.queues.present[0], parts[0].queues.present[0])) > 1
+    }
+
     // The incomplete parts are known to agree, so one of these two is complete.
     if part.queues.count != count { fail :overlap }
-    for queue in part.queues.present {
+    for n, queue in part.queues.present {
+      invariant is_present.size == count
+      invariant every q in 0..count {
+        times_covered(parts[..at], q) + part.queues.present[..n].count_of(q)
+          == if is_present[q] { 1 } else { 0 }
+      }
+
+      prove if is_present[queue] { times_covered(parts, queue) > 1 }
       if is_present[queue] { fail :overlap }
       is_present[queue] = true
     }
   }
 
   present = List.filled_by(count, queue => queue).filter(queue => is_present[queue])
-  if present.size == count { Queues { count: 1, present: [0] } } else { Queues { count, present } }
+  prove every q in 0..count { present.has(q) == is_present[q] }
+  prove present.size == count or any q in 0..count { not is_present[q] }
+  prove is_present[parts[0].queues.present[0]]
+  sum = if present.size == count {
+    Queues { count: 1, present: [0] }
+  } else {
+    Queues { count, present }
+  }
+
+  prove add_up_to(parts, sum)
+  prove every other: Queues {
+    if add_up_to(parts, other) { other == sum }
+  } by {
+    sum_of_queues_is_unique(parts, other, sum)
+  }
+
+  sum
 }

@@ -1,6 +1,7 @@
 // The terms that the claims about merging use. They call none of the code that they judge.
 
 import ./bucket { Bucket }
+import ./coverage { Coverage, Queues }
 import ./summary { Summary }
 
 pub spec fn bucket_at(summary: Summary, bank: Int, column: Int) -> Bucket {
@@ -18,4 +19,69 @@ pub spec fn are_sums(banks: [List<Bucket>], summaries: [Summary]) -> Bool {
   every bank in 0..banks.size {
     every column in 0..banks[bank].size { is_sum_at(banks[bank][column], summaries, bank, column) }
   }
+}
+
+// All of an end's queues, however many there are, are written as queue 0 of 1.
+pub spec fn has_queue(queues: Queues, queue: Int) -> Bool {
+  queues.count == 1 or queues.present.has(queue)
+}
+
+pub spec fn parts_in(parts: [Coverage], interval: Int) -> [Coverage] {
+  parts.filter(part => part.first_interval <= interval <= part.last_interval)
+}
+
+pub spec fn times_covered(parts: [Coverage], queue: Int) -> Int {
+  parts.count(part => has_queue(part.queues, queue))
+}
+
+// Two incomplete parts share an interval, but have different queue counts.
+pub spec fn clash(a: Coverage, b: Coverage) -> Bool {
+  a.first_interval <= b.last_interval
+    and b.first_interval <= a.last_interval
+    and a.queues.count != 1
+    and b.queues.count != 1
+    and a.queues.count != b.queues.count
+}
+
+pub spec fn counts_agree(parts: [Coverage]) -> Bool {
+  every a in parts {
+    every b in parts { not clash(a, b) }
+  }
+}
+
+// One interval's parts have no queue twice.
+pub spec fn are_apart(parts: [Coverage]) -> Bool {
+  every queue in 0..4096 { times_covered(parts, queue) <= 1 }
+}
+
+// No queue's interval is covered twice.
+pub spec fn has_no_overlap(parts: [Coverage]) -> Bool {
+  every interval in 0..1 << 64 { are_apart(parts_in(parts, interval)) }
+}
+
+// One interval's parts have just these queues between them. If that's all queues, then it's all of
+// the number that the parts were made with.
+pub spec fn add_up_to(parts: [Coverage], queues: Queues) -> Bool {
+  parts.size > 0 and every part in parts {
+    (queues.count == 1 or part.queues.count == queues.count)
+      and every queue in 0..part.queues.count {
+        (times_covered(parts, queue) > 0) == has_queue(queues, queue)
+      }
+  }
+}
+
+// The whole covers just what the parts cover.
+pub spec fn is_union(whole: Coverage, parts: [Coverage]) -> Bool {
+  (every part in parts {
+    whole.first_interval <= part.first_interval and part.last_interval <= whole.last_interval
+  }) and have_throughout(parts, whole.first_interval, whole.last_interval + 1, whole.queues)
+}
+
+pub spec fn have_throughout(parts: [Coverage], from: Int, to: Int, queues: Queues) -> Bool {
+  every interval in from..to { add_up_to(parts_in(parts, interval), queues) }
+}
+
+// No coverage could say just what the parts cover.
+pub spec fn has_gap(parts: [Coverage]) -> Bool {
+  every whole: Coverage { not is_union(whole, parts) }
 }

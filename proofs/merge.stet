@@ -1,4 +1,4 @@
-// Why merged tables are sound.
+// Why merged tables are sound, and why the search through the intervals finds what they cover.
 
 part of merge
 
@@ -48,4 +48,103 @@ proof fn sums_with_one_more(
       is_sum(after[b + 1][c], before[b + 1][c], last.banks[b + 1][c])
     }
   }
+}
+
+spec fn are_in_order(parts: [Coverage]) -> Bool {
+  every j in 0..parts.size {
+    every i in 0..j { parts[i].first_interval <= parts[j].first_interval }
+  }
+}
+
+// The incomplete parts of one interval have the same queue count.
+spec fn have_one_count(parts: [Coverage]) -> Bool {
+  every a in parts {
+    every b in parts {
+      a.queues.count == 1 or b.queues.count == 1 or a.queues.count == b.queues.count
+    }
+  }
+}
+
+// What's true of the sorted parts is true of them in the order that they were given.
+proof fn order_of_parts_is_ignored(parts: [Coverage], sorted: [Coverage]) {
+  require is_permutation(parts, sorted)
+  claim counts_agree(parts) == counts_agree(sorted)
+  claim has_no_overlap(parts) == has_no_overlap(sorted)
+  claim every whole: Coverage { is_union(whole, parts) == is_union(whole, sorted) }
+
+  prove every interval in 0..1 << 64 {
+    are_apart(parts_in(parts, interval)) == are_apart(parts_in(sorted, interval))
+      and every queues: Queues {
+        add_up_to(parts_in(parts, interval), queues)
+          == add_up_to(parts_in(sorted, interval), queues)
+      }
+  } by {
+    order_in_interval_is_ignored(parts_in(parts, interval), parts_in(sorted, interval))
+  }
+}
+
+proof fn order_in_interval_is_ignored(parts: [Coverage], other: [Coverage]) {
+  require is_permutation(parts, other)
+  claim are_apart(parts) == are_apart(other)
+  claim every queues: Queues { add_up_to(parts, queues) == add_up_to(other, queues) }
+
+  prove every queue in 0..4096 { times_covered(parts, queue) == times_covered(other, queue) }
+}
+
+// Incomplete queues have one that's missing.
+proof fn some_queue_is_missing(queues: Queues) {
+  claim queues.count == 1 or any queue in 0..queues.count { not queues.present.has(queue) }
+
+  if every queue in 0..queues.count { queues.present.has(queue) } {
+    pigeonhole(range_list(0, queues.count), queue => queue, queues.present)
+  }
+}
+
+// An interval's parts can add up to only one value.
+proof fn sum_of_queues_is_unique(parts: [Coverage], one: Queues, other: Queues) {
+  require add_up_to(parts, one), add_up_to(parts, other)
+  claim one == other
+
+  spec count = parts[0].queues.count
+  prove every queue in 0..count { has_queue(one, queue) == has_queue(other, queue) }
+  some_queue_is_missing(one)
+  some_queue_is_missing(other)
+  prove one.count == other.count
+  if one.count > 1 {
+    prove every i in 0..one.present.size { other.present.has(one.present[i]) } by {
+      prove has_queue(one, one.present[i])
+    }
+
+    prove every i in 0..other.present.size { one.present.has(other.present[i]) } by {
+      prove has_queue(other, other.present[i])
+    }
+
+    same_members_sorted(one.present, other.present, (a, b) => a < b)
+  }
+}
+
+// `current` is the parts of every interval from `at` until one begins or ends.
+proof fn nothing_changes_until(
+  parts: [Coverage],
+  next: Int,
+  current: [Coverage],
+  at: Int,
+  to: Int,
+) {
+  require 0 <= next <= parts.size, current == parts[..next].filter(part => part.last_interval >= at)
+  require every i in 0..next { parts[i].first_interval <= at }
+  require every i in next..parts.size { parts[i].first_interval > to }
+  require every part in current { part.last_interval >= to }
+  claim every interval in at..to + 1 { parts_in(parts, interval) == current } by {
+    prove parts_in(parts[next..], interval).size == 0
+    prove every i in 0..next { parts[i].last_interval < at or parts[i].last_interval >= to }
+    prove parts_in(parts[..next], interval) == current
+    prove parts == parts[..next] + parts[next..]
+  }
+}
+
+proof fn ended_parts_stay_ended(parts: [Coverage], at: Int, later: Int) {
+  require at <= later
+  claim parts.filter(part => part.last_interval >= at).filter(part => part.last_interval >= later)
+    == parts.filter(part => part.last_interval >= later)
 }
