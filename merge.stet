@@ -6,10 +6,11 @@ import ./bucket { Bucket }
 import ./coverage { Coverage, Queues }
 import ./layout { Layout }
 import ./merge_rules {
-  add_up_to, are_apart, are_sums, bucket_at, clash, counts_agree, has_gap, has_no_overlap,
-  has_queue, have_throughout, is_sum_at, is_union, parts_in, times_covered,
+  add_up_to, are_apart, are_sums, bucket_at, clash, counts_agree, coverages, has_gap,
+  has_no_overlap, has_queue, have_throughout, is_sum_at, is_union, parts_in, times_covered,
+  total_packets,
 }
-import ./rules { are_nested, is_nested_at }
+import ./rules { are_nested, count_in, has_bounded_times, is_nested_at }
 import ./summary { Summary, max_packets }
 
 // A merge is refused with the first of these that applies.
@@ -36,10 +37,28 @@ MergeError is Shown {
 }
 
 pub fn merge(summaries: [Summary]) -> Summary fails MergeError {
+  claim never panics
+  claim if summaries.is_empty() {
+    fails :nothing_to_merge
+  } else if any summary in summaries { summary.layout != summaries[0].layout } {
+    fails :different_layouts
+  } else if not counts_agree(coverages(summaries)) {
+    fails :different_queue_counts
+  } else if not has_no_overlap(coverages(summaries)) {
+    fails :overlap
+  } else if has_gap(coverages(summaries)) {
+    fails :gap
+  } else if total_packets(summaries) > 1 << 56 {
+    fails :too_many_packets
+  } else {
+    succeeds
+  }
+
   claim if succeeds {
     every summary in summaries { summary.layout == result.layout }
   }
 
+  claim if succeeds { is_union(result.coverage, coverages(summaries)) }
   claim if succeeds { are_sums(result.banks, summaries) }
 
   if summaries.any(summary => summary.layout != summaries[0].layout) { fail :different_layouts }
@@ -52,22 +71,29 @@ pub fn merge(summaries: [Summary]) -> Summary fails MergeError {
 
 fn sum_banks(layout: Layout, summaries: [Summary]) -> List<List<Bucket>> {
   proved require every summary in summaries { summary.layout == layout }
+  proved require total_packets(summaries) <= 1 << 56
+  claim never panics
   claim has_shape(result, layout) and are_sums(result, summaries) and are_nested(result)
+  claim count_in(result[0]) == total_packets(summaries)
 
   var banks = List.filled(layout.bank_count(), List.filled(layout.buckets, Bucket {}))
   for at, summary in summaries {
     invariant has_shape(banks, layout) and are_sums(banks, summaries[..at]) and are_nested(banks)
+    invariant count_in(banks[0]) == total_packets(summaries[..at])
 
+    prove total_packets(summaries[..at]) + count_in(summary.banks[0]) <= total_packets(summaries)
     spec before = banks
     for bank in 0..layout.bank_count() {
       invariant has_shape(banks, layout)
       invariant every b in 0..bank { is_bank_sum(banks[b], before[b], summary.banks[b]) }
       invariant every b in bank..banks.size { banks[b] == before[b] }
 
+      proof can_absorb(before, summary, bank)
       absorb_bank(edit banks[bank], summary.banks[bank])
     }
 
     proof sums_with_one_more(before, banks, summaries[..at], summary)
+    proof counts_add_up(banks[0], before[0], summary.banks[0])
     prove summaries[..at + 1] == summaries[..at] + [summary]
   }
 
@@ -75,7 +101,8 @@ fn sum_banks(layout: Layout, summaries: [Summary]) -> List<List<Bucket>> {
 }
 
 fn absorb_bank(edit bank: [Bucket], other: [Bucket]) {
-  proved require bank.size == other.size
+  proved require has_room(bank, other)
+  claim never panics
   claim is_bank_sum(bank, old bank, other)
 
   for column, bucket in other {

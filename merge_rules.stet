@@ -2,6 +2,7 @@
 
 import ./bucket { Bucket }
 import ./coverage { Coverage, Queues }
+import ./rules { count_in }
 import ./summary { Summary }
 
 pub spec fn bucket_at(summary: Summary, bank: Int, column: Int) -> Bucket {
@@ -19,6 +20,14 @@ pub spec fn are_sums(banks: [List<Bucket>], summaries: [Summary]) -> Bool {
   every bank in 0..banks.size {
     every column in 0..banks[bank].size { is_sum_at(banks[bank][column], summaries, bank, column) }
   }
+}
+
+pub spec fn total_packets(summaries: [Summary]) -> Int {
+  summaries.sum(summary => count_in(summary.banks[0]))
+}
+
+pub spec fn coverages(summaries: [Summary]) -> [Coverage] {
+  summaries.map(summary => summary.coverage)
 }
 
 // All of an end's queues, however many there are, are written as queue 0 of 1.

@@ -7,7 +7,7 @@ import ./bucket { Bucket }
 import ./layout { Layout, check_of, checks_differ }
 import ./lda
 import ./merge { merge }
-import ./merge_rules { are_sums, bucket_at, is_sum_at }
+import ./merge_rules { bucket_at, coverages, is_sum_at, parts_in, times_covered }
 import ./placement {
   belongs_in, column_for, hash_for, holds, is_sampled, packets_in, summarizes, total_check,
   total_time,
@@ -296,6 +296,24 @@ pub proof fn packets_decide_the_tables(one: Summary, other: Summary, packets: [P
 
   prove every bank in 0..one.banks.size { one.banks[bank] == other.banks[bank] } by {
     prove every c in 0..one.layout.buckets { one.banks[bank][c] == other.banks[bank][c] }
+  }
+}
+
+// If a merged summary gets into a report, at either end, then each of the report's intervals came
+// from some of the merged summaries, and they had each of that interval's queues exactly once.
+pub proof fn a_report_has_every_queue_once(
+  summaries: [Summary],
+  other_end: Summary,
+  interval: u64,
+) {
+  spec parts = parts_in(coverages(summaries), interval)
+  claim if merge(summaries) returns merged
+      and (compare(merged, other_end) returns _ or compare(other_end, merged) returns _) {
+    (parts.size > 0)
+        == (other_end.coverage.first_interval <= interval <= other_end.coverage.last_interval)
+      and every part in parts {
+        every queue in 0..part.queues.count { times_covered(parts, queue) == 1 }
+      }
   }
 }
 

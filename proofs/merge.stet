@@ -148,3 +148,45 @@ proof fn ended_parts_stay_ended(parts: [Coverage], at: Int, later: Int) {
   claim parts.filter(part => part.last_interval >= at).filter(part => part.last_interval >= later)
     == parts.filter(part => part.last_interval >= later)
 }
+
+// A bucket has no more packets than its bank's total, or the full bank's.
+proof fn buckets_are_within_total(banks: [List<Bucket>], layout: Layout, bank: Int) {
+  require has_shape(banks, layout), are_nested(banks), 0 <= bank < banks.size
+  decreases bank
+  claim every c in 0..layout.buckets { banks[bank][c].count <= count_in(banks[0]) }
+
+  if bank > 0 {
+    buckets_are_within_total(banks, layout, bank - 1)
+    prove every c in 0..layout.buckets { banks[bank][c].count <= banks[bank - 1][c].count } by {
+      prove is_nested_at(banks, bank - 1, c)
+    }
+  }
+}
+
+proof fn can_absorb(banks: [List<Bucket>], summary: Summary, bank: Int) {
+  require has_shape(banks, summary.layout), are_nested(banks), 0 <= bank < banks.size
+  require count_in(banks[0]) + count_in(summary.banks[0]) <= 1 << 56
+  claim has_room(banks[bank], summary.banks[bank])
+
+  buckets_are_within_total(banks, summary.layout, bank)
+  buckets_are_within_total(summary.banks, summary.layout, bank)
+  prove every c in 0..summary.layout.buckets {
+    is_nested_at(banks, bank, c) and is_nested_at(summary.banks, bank, c)
+  }
+}
+
+spec fn has_room(bank: [Bucket], other: [Bucket]) -> Bool {
+  bank.size == other.size
+    and has_bounded_times(bank)
+    and has_bounded_times(other)
+    and every c in 0..bank.size { bank[c].count + other[c].count <= 1 << 56 }
+}
+
+proof fn counts_add_up(total: [Bucket], a: [Bucket], b: [Bucket]) {
+  require is_bank_sum(total, a, b)
+  claim count_in(total) == count_in(a) + count_in(b)
+
+  if a.size > 0 {
+    counts_add_up(total[..a.size - 1], a[..a.size - 1], b[..a.size - 1])
+  }
+}
