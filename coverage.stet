@@ -41,7 +41,16 @@ pub fn Coverage.queue_count(self) -> Int? {
 
 // Returns the queues that it doesn't cover, in rising order.
 pub fn Coverage.missing_queues(self) -> List<Int> {
+  claim every queue: Int {
+    result.has(queue) == (0 <= queue < @queues.count and not @queues.present.has(queue))
+  }
+
   var is_present = List.filled(@queues.count, false)
-  for queue in @queues.present { is_present[queue] = true }
+  for at, queue in @queues.present {
+    invariant every q in 0..@queues.count { is_present[q] == @queues.present[..at].has(q) }
+
+    is_present[queue] = true
+  }
+
   List.filled_by(@queues.count, queue => queue).filter(queue => not is_present[queue])
 }

@@ -38,6 +38,7 @@ MergeError is Shown {
 
 pub fn merge(summaries: [Summary]) -> Summary fails MergeError {
   claim never panics
+  claim terminates
   claim if summaries.is_empty() {
     fails :nothing_to_merge
   } else if any summary in summaries { summary.layout != summaries[0].layout } {
@@ -185,6 +186,7 @@ fn join(parts: [Coverage]) -> Coverage fails MergeError {
   // search goes on after a gap, since an overlap is the reason to give.
   var at = first, next = 0, current = List<Coverage>(), common: Queues? = none
   loop {
+    decreases last - at
     invariant first <= at <= last and 0 <= next <= parts.size
     invariant every i in 0..next { parts[i].first_interval <= at }
     invariant every i in next..parts.size { parts[i].first_interval >= at }
@@ -195,6 +197,7 @@ fn join(parts: [Coverage]) -> Coverage fails MergeError {
     }
 
     while next < parts.size and parts[next].first_interval == at {
+      decreases parts.size - next
       invariant 0 <= next <= parts.size
       invariant every i in 0..next { parts[i].first_interval <= at }
       invariant every i in next..parts.size { parts[i].first_interval >= at }

@@ -96,6 +96,15 @@ const second_format_marker: u8 = 0xff
 pub fn Summary.encode(self) -> List<u8> {
   claim Summary.decode(result) == self
   claim has_right_checksum(result)
+  claim if @coverage.is_complete() and @coverage.last_interval == @interval {
+    bytes.spells(result[..result.size - 4], FirstFormat {
+      layout: @layout,
+      interval: @interval,
+      banks: @banks,
+    })
+  } else {
+    read_first_format(result[..result.size - 4]) is none
+  }
 
   var encoded = List<u8>()
   if @coverage == Coverage.whole_interval(@interval) {
@@ -108,7 +117,9 @@ pub fn Summary.encode(self) -> List<u8> {
     )
   }
 
+  spec body = encoded
   encoded.put_le32(crc.crc32c(0, encoded))
+  prove encoded[..encoded.size - 4] == body
   encoded
 }
 
@@ -127,8 +138,15 @@ pub fn Summary.decode(encoded: [u8]) -> Summary fails DecodeError {
 
 fn read_either_format(body: [u8]) -> SecondFormat? {
   if body.first() == second_format_marker { return bytes.try_decode<SecondFormat>(body[1..]) }
-  FirstFormat { layout, interval, banks } = try bytes.try_decode<FirstFormat>(body)
+  FirstFormat { layout, interval, banks } = try read_first_format(body)
   SecondFormat { layout, coverage: Coverage.whole_interval(interval), banks }
+}
+
+// The first version reads every summary this way.
+fn read_first_format(body: [u8]) -> FirstFormat? {
+  claim if body.size > 0 and body[0] == second_format_marker { result is none }
+
+  bytes.try_decode<FirstFormat>(body)
 }
 
 internal proof fn summary_is_sound(summary: Summary) {
