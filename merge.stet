@@ -79,13 +79,11 @@ fn sum_banks(layout: Layout, summaries: [Summary]) -> List<List<Bucket>> {
 
   var banks = List.filled(layout.bank_count(), List.filled(layout.buckets, Bucket {}))
   for at, summary in summaries {
-    invariant has_shape(banks, layout) and are_sums(banks, summaries[..at]) and are_nested(banks)
     invariant count_in(banks[0]) == total_packets(summaries[..at])
 
     prove total_packets(summaries[..at]) + count_in(summary.banks[0]) <= total_packets(summaries)
     spec before = banks
     for bank in 0..layout.bank_count() {
-      invariant has_shape(banks, layout)
       invariant every b in 0..bank { is_bank_sum(banks[b], before[b], summary.banks[b]) }
       invariant every b in bank..banks.size { banks[b] == before[b] }
 
@@ -106,12 +104,7 @@ fn absorb_bank(edit bank: [Bucket], other: [Bucket]) {
   claim never panics
   claim is_bank_sum(bank, old bank, other)
 
-  for column, bucket in other {
-    invariant every c in 0..column { is_sum(bank[c], (old bank)[c], other[c]) }
-    invariant every c in column..bank.size { bank[c] == (old bank)[c] }
-
-    bank[column].absorb(bucket)
-  }
+  for column, bucket in other { bank[column].absorb(bucket) }
 }
 
 // Returns just what the parts cover between them.
@@ -144,10 +137,6 @@ fn has_different_counts(parts: [Coverage]) -> Bool {
 
   var ends_last: Int? = none
   for at, part in parts {
-    invariant every i in 0..at {
-      every j in 0..at { not clash(parts[i], parts[j]) }
-    }
-
     invariant if ends_last is some(earlier) {
       0 <= earlier < at and parts[earlier].queues.count != 1 and every i in 0..at {
         parts[i].queues.count == 1 or parts[i].last_interval <= parts[earlier].last_interval
@@ -270,7 +259,6 @@ fn queues_of(parts: [Coverage]) -> Queues? fails MergeError {
     // The incomplete parts are known to agree, so one of these two is complete.
     if part.queues.count != count { fail :overlap }
     for n, queue in part.queues.present {
-      invariant is_present.size == count
       invariant every q in 0..count {
         times_covered(parts[..at], q) + part.queues.present[..n].count_of(q)
           == if is_present[q] { 1 } else { 0 }
@@ -284,7 +272,6 @@ fn queues_of(parts: [Coverage]) -> Queues? fails MergeError {
 
   present = List.filled_by(count, queue => queue).filter(queue => is_present[queue])
   prove every q in 0..count { present.has(q) == is_present[q] }
-  prove present.size == count or any q in 0..count { not is_present[q] }
   prove is_present[parts[0].queues.present[0]]
   sum = if present.size == count {
     Queues { count: 1, present: [0] }

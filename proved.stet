@@ -283,7 +283,6 @@ pub proof fn merging_keeps_every_packet(
     } by {
       buckets_sum_their_shares(layout, summaries, shares, bank, column)
       totals_ignore_order(layout, bank, column, packets, shares.flat_map(share => share))
-      prove is_sum_at(merged.banks[bank][column], summaries, bank, column)
     }
   }
 }
@@ -293,10 +292,6 @@ pub proof fn merging_keeps_every_packet(
 pub proof fn packets_decide_the_tables(one: Summary, other: Summary, packets: [Packet]) {
   require one.layout == other.layout, summarizes(one, packets), summarizes(other, packets)
   claim one.banks == other.banks
-
-  prove every bank in 0..one.banks.size { one.banks[bank] == other.banks[bank] } by {
-    prove every c in 0..one.layout.buckets { one.banks[bank][c] == other.banks[bank][c] }
-  }
 }
 
 // If a merged summary gets into a report, at either end, then each of the report's intervals came
@@ -348,7 +343,11 @@ pub fn measure(layout: Layout, departures: [Packet], arrivals: [Packet]) -> Repo
     no_loss_is_exact(sent, received, departures, arrivals)
   }
 
-  proof totals_are_true(sent, departures)
-  proof totals_are_true(received, arrivals)
+  // Each end counts all of its packets.
+  proof {
+    totals_are_true(sent, departures)
+    totals_are_true(received, arrivals)
+  }
+
   lda.compare(sent, received)
 }

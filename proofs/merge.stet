@@ -32,21 +32,9 @@ proof fn sums_with_one_more(
   claim are_nested(after)
 
   prove every b in 0..after.size {
-    every c in 0..after[b].size { is_sum_at(after[b][c], summaries + [last], b, c) }
-  } by {
-    prove is_sum_at(before[b][c], summaries, b, c)
-    prove bucket_at(last, b, c) == last.banks[b][c]
-    prove is_sum(after[b][c], before[b][c], last.banks[b][c])
-  }
-
-  prove every b in 0..after.size {
     every c in 0..after[b].size { is_nested_at(after, b, c) }
   } by {
     prove is_nested_at(before, b, c) and is_nested_at(last.banks, b, c)
-    prove is_sum(after[b][c], before[b][c], last.banks[b][c])
-    prove if b + 1 < after.size {
-      is_sum(after[b + 1][c], before[b + 1][c], last.banks[b + 1][c])
-    }
   }
 }
 
@@ -87,8 +75,6 @@ proof fn order_in_interval_is_ignored(parts: [Coverage], other: [Coverage]) {
   require is_permutation(parts, other)
   claim are_apart(parts) == are_apart(other)
   claim every queues: Queues { add_up_to(parts, queues) == add_up_to(other, queues) }
-
-  prove every queue in 0..4096 { times_covered(parts, queue) == times_covered(other, queue) }
 }
 
 // Incomplete queues have one that's missing.
@@ -109,15 +95,10 @@ proof fn sum_of_queues_is_unique(parts: [Coverage], one: Queues, other: Queues) 
   prove every queue in 0..count { has_queue(one, queue) == has_queue(other, queue) }
   some_queue_is_missing(one)
   some_queue_is_missing(other)
-  prove one.count == other.count
   if one.count > 1 {
-    prove every i in 0..one.present.size { other.present.has(one.present[i]) } by {
-      prove has_queue(one, one.present[i])
-    }
+    prove every i in 0..one.present.size { other.present.has(one.present[i]) }
 
-    prove every i in 0..other.present.size { one.present.has(other.present[i]) } by {
-      prove has_queue(other, other.present[i])
-    }
+    prove every i in 0..other.present.size { one.present.has(other.present[i]) }
 
     same_members_sorted(one.present, other.present, (a, b) => a < b)
   }
@@ -135,12 +116,7 @@ proof fn nothing_changes_until(
   require every i in 0..next { parts[i].first_interval <= at }
   require every i in next..parts.size { parts[i].first_interval > to }
   require every part in current { part.last_interval >= to }
-  claim every interval in at..to + 1 { parts_in(parts, interval) == current } by {
-    prove parts_in(parts[next..], interval).size == 0
-    prove every i in 0..next { parts[i].last_interval < at or parts[i].last_interval >= to }
-    prove parts_in(parts[..next], interval) == current
-    prove parts == parts[..next] + parts[next..]
-  }
+  claim every interval in at..to + 1 { parts_in(parts, interval) == current }
 }
 
 proof fn ended_parts_stay_ended(parts: [Coverage], at: Int, later: Int) {
@@ -155,12 +131,7 @@ proof fn buckets_are_within_total(banks: [List<Bucket>], layout: Layout, bank: I
   decreases bank
   claim every c in 0..layout.buckets { banks[bank][c].count <= count_in(banks[0]) }
 
-  if bank > 0 {
-    buckets_are_within_total(banks, layout, bank - 1)
-    prove every c in 0..layout.buckets { banks[bank][c].count <= banks[bank - 1][c].count } by {
-      prove is_nested_at(banks, bank - 1, c)
-    }
-  }
+  if bank > 0 { buckets_are_within_total(banks, layout, bank - 1) }
 }
 
 proof fn can_absorb(banks: [List<Bucket>], summary: Summary, bank: Int) {
@@ -170,9 +141,6 @@ proof fn can_absorb(banks: [List<Bucket>], summary: Summary, bank: Int) {
 
   buckets_are_within_total(banks, summary.layout, bank)
   buckets_are_within_total(summary.banks, summary.layout, bank)
-  prove every c in 0..summary.layout.buckets {
-    is_nested_at(banks, bank, c) and is_nested_at(summary.banks, bank, c)
-  }
 }
 
 spec fn has_room(bank: [Bucket], other: [Bucket]) -> Bool {
