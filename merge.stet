@@ -168,67 +168,39 @@ fn join(parts: [Coverage]) -> Coverage fails MergeError {
 
   first = parts[0].first_interval
   last = parts.map(part => part.last_interval).max() else panic("there are parts")
-  prove every part in parts { first <= part.first_interval and part.last_interval <= last }
-  prove any part in parts { part.last_interval == last }
+  proof unions_span_the_parts(parts, first, last)
 
   // `common` is the queues that each interval so far has had, or none if there's been a gap. The
   // search goes on after a gap, since an overlap is the reason to give.
   var at = first, next = 0, current = List<Coverage>(), common: Queues? = none
   loop {
     decreases last - at
-    invariant first <= at <= last and 0 <= next <= parts.size
-    invariant every i in 0..next { parts[i].first_interval <= at }
-    invariant every i in next..parts.size { parts[i].first_interval >= at }
-    invariant current == parts[..next].filter(part => part.last_interval >= at)
-    invariant every interval in 0..Int(at) { are_apart(parts_in(parts, interval)) }
-    invariant at == first or every other: Queues {
-      have_throughout(parts, first, at, other) == (common == other)
-    }
+    invariant first <= at <= last and has_reached(parts, at, next, current)
+    invariant are_apart_before(parts, at)
+    invariant at == first or is_common(common, parts, first, at)
 
     while next < parts.size and parts[next].first_interval == at {
       decreases parts.size - next
-      invariant 0 <= next <= parts.size
-      invariant every i in 0..next { parts[i].first_interval <= at }
-      invariant every i in next..parts.size { parts[i].first_interval >= at }
-      invariant current == parts[..next].filter(part => part.last_interval >= at)
+      invariant has_reached(parts, at, next, current)
 
       current.push(parts[next])
       next += 1
     }
 
-    var unchanged_to = if next < parts.size { parts[next].first_interval - 1 } else { last }
-    for i, part in current {
-      invariant at <= unchanged_to <= last
-      invariant every j in next..parts.size { parts[j].first_interval > unchanged_to }
-      invariant every j in 0..i { current[j].last_interval >= unchanged_to }
-
-      unchanged_to = min(unchanged_to, part.last_interval)
-    }
-
+    limit = if next < parts.size { parts[next].first_interval - 1 } else { last }
+    unchanged_to = min(limit, current.map(part => part.last_interval).min() else limit)
     proof nothing_changes_until(parts, next, current, at, unchanged_to)
     prove parts_in(parts, at) == current
+
     queues = queues_of(current)
     if at == first { common = queues } else if queues != common { common = none }
-    prove every other: Queues {
-      have_throughout(parts, first, unchanged_to + 1, other) == (common == other)
-    }
-
-    prove every interval in 0..unchanged_to + 1 { are_apart(parts_in(parts, interval)) }
-
+    prove is_common(common, parts, first, unchanged_to + 1)
+    prove are_apart_before(parts, unchanged_to + 1)
     if unchanged_to == last { break }
+
     proof ended_parts_stay_ended(parts[..next], at, unchanged_to + 1)
     at = unchanged_to + 1
     current.retain(part => part.last_interval >= at)
-  }
-
-  prove every interval in last + 1..1 << 64 { parts_in(parts, interval).size == 0 }
-  prove every whole: Coverage {
-    if is_union(whole, parts) {
-      whole.first_interval == first and whole.last_interval == last
-    }
-  } by {
-    prove parts_in(parts, whole.first_interval).size > 0
-    prove parts_in(parts, whole.last_interval).size > 0
   }
 
   Coverage.new(first, last, common else fail :gap)

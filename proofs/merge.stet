@@ -104,6 +104,41 @@ proof fn sum_of_queues_is_unique(parts: [Coverage], one: Queues, other: Queues) 
   }
 }
 
+// The parts before `next` have begun by the interval `at`, and `current` is those that haven't
+// ended.
+spec fn has_reached(parts: [Coverage], at: Int, next: Int, current: [Coverage]) -> Bool {
+  0 <= next <= parts.size
+    and (every i in 0..next { parts[i].first_interval <= at })
+    and (every i in next..parts.size { parts[i].first_interval >= at })
+    and current == parts[..next].filter(part => part.last_interval >= at)
+}
+
+spec fn are_apart_before(parts: [Coverage], end: Int) -> Bool {
+  every interval in 0..end { are_apart(parts_in(parts, interval)) }
+}
+
+// Every one of these intervals has the `common` queues, or if that's none, they have a gap.
+spec fn is_common(common: Queues?, parts: [Coverage], from: Int, to: Int) -> Bool {
+  every queues: Queues {
+    have_throughout(parts, from, to, queues) == (common == queues)
+  }
+}
+
+proof fn unions_span_the_parts(parts: [Coverage], first: u64, last: u64) {
+  require parts.size > 0, parts[0].first_interval == first
+  require every part in parts { first <= part.first_interval and part.last_interval <= last }
+  require any part in parts { part.last_interval == last }
+  claim every interval in last + 1..1 << 64 { parts_in(parts, interval).size == 0 }
+  claim every whole: Coverage {
+    if is_union(whole, parts) {
+      whole.first_interval == first and whole.last_interval == last
+    }
+  } by {
+    prove parts_in(parts, whole.first_interval).size > 0
+    prove parts_in(parts, whole.last_interval).size > 0
+  }
+}
+
 // `current` is the parts of every interval from `at` until one begins or ends.
 proof fn nothing_changes_until(
   parts: [Coverage],
