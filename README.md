@@ -37,30 +37,96 @@ average delay 62.5, from 2 packets
 |-|-|
 | `Layout.new(buckets, one_in, seed)` | Chooses the buckets in each bank (256), the banks' sampling rates (`[1, 8, 64, 512, 4096]`) and the hash's seed (5). The rates are rising powers of two, starting with the full bank's 1. |
 | `Station.new(layout, interval)` | Starts one end's tables for one interval. They take 32 bytes a bucket, or 40 KiB by default. |
+| `Station.for_queue(layout, queue, queue_count, interval)` | Does the same for one of an end's 1 to 4,096 queues, which are numbered from 0. `Station.new` makes queue 0 of 1. |
 | `record(packet)`, `record_all(packets)` | Records one packet, or a batch more quickly. |
 | `summary()` | Returns the banks, which `encode()` and `Summary.decode(bytes)` carry to the other end. |
-| `compare(sent, received)` | Returns a report, or fails if the layouts or intervals differ. |
+| `close_interval()` | Returns the summary, and goes on, empty, with the next interval. In interval 2^64 - 1 it fails, and changes nothing. |
+| `merge(summaries)` | Combines one end's summaries of different queues and intervals, in any order. |
+| `compare(sent, received)` | Returns a report. It fails if the layouts differ, the first or last intervals differ, or the sender's or the receiver's summary is incomplete, in that order. |
 
 A report has `sent`, `received`, `lost()` and `loss_rate()`. Its `delay` has the exact `total` for the `packets` that support it, and their `average()`. That uses the densest usable bucket of each column, and is none if no bucket is usable. `banks` shows what each bank found alone, and `banks[0]` is the full one.
 
 - **Times** can be in any unit, and delays come back in that unit. The clocks have to be synchronized, since any offset counts as delay. They mustn't wrap around, so extend a 32-bit hardware timestamp first.
 - **Ids** have to be the same at both ends, and unique within an interval and its neighbors. Use a sequence number that runs on from one interval to the next, or a 64-bit hash of the bytes that the cable doesn't change, if those never repeat. If ids restart, a late packet can pass for the next interval's packet with the same id, and the delay is then wrong with no warning.
-- **Intervals** have to cover the same packets at both ends, so end one by a marker or a sequence number and not by the clock. A packet in the wrong interval spoils buckets, and shifts the loss by one. The loss is sent minus received, so duplicates can hide it or make it negative.
+- **Intervals** have to cover the same packets at both ends, so end one by a marker or a sequence number and not by the clock. A packet in the wrong interval spoils buckets, and shifts the loss by one, unless both ends merge the two intervals. The loss is sent minus received, so duplicates can hide it or make it negative.
 - **The seed** can be any number, but avoid 0. Under it every bank samples the id 0, so under loss that one packet can skew the estimate. If the other end runs a version whose default seed is 0, pass the same seed at both ends, or `compare` refuses their summaries.
 - **A bank works** until an interval loses about `buckets × one_in` packets, so the default layout suits up to about a million losses.
 - **The checks catch accidents, not attacks.** Two different sets of ids can have the same count and 64-bit check value, though that's vanishingly rare by chance.
 
 demo/main.stet measures simulated cables with losses from none to total. Build it with `stet build demo/main.stet -o tmp/demo`, and run `tmp/demo`.
 
-bench/main.stet, which is built the same way, records one second of a full 100 Gb/s cable, or 149 million packets. On one core of an AMD EPYC, `record` took 3.5 ns a packet, and `record_all` took 2.0 ns (2.9 ns without AVX-512).
+bench/main.stet, which is built the same way, records one second of a full 100 Gb/s cable, or 149 million packets. On one core of an AMD EPYC, `record` took 3.5 ns a packet, and `record_all` took 2.0 ns (2.9 ns without AVX-512). It also merges 64 queues over 60 intervals, which took about 30 ms. Those 3,840 summaries take 150 MiB until they're merged.
+
+## Several queues and intervals
+Give each queue a station, and merge each end's summaries before you compare them. The two ends may have different numbers of queues.
+
+```stet
+import cable/lda { Layout, Packet, Station, Summary }
+
+fn main() {
+  layout = Layout.new()
+  var senders = List.filled_by(2, queue => Station.for_queue(layout, queue, 2, interval: 7))
+  senders[0].record_all([Packet { id: 1, time: 1000 }, Packet { id: 3, time: 1020 }])
+  senders[1].record_all([Packet { id: 2, time: 1010 }, Packet { id: 4, time: 1030 }])
+
+  var receivers = List.filled_by(3, queue => Station.for_queue(layout, queue, 3, interval: 7))
+  receivers[0].record_all([Packet { id: 4, time: 1110 }, Packet { id: 1, time: 1050 }])
+  receivers[2].record_all([Packet { id: 2, time: 1070 }, Packet { id: 3, time: 1090 }])
+
+  message = close_all(edit senders).encode()
+  report = lda.compare(Summary.decode(message), close_all(edit receivers))
+  Console.print("lost {report.lost()} of {report.sent}")
+  if report.delay is some(delay) {
+    Console.print("average delay {delay.average()}, from {delay.packets} packets")
+  }
+}
+
+// Every queue is needed, even one that had no packets.
+fn close_all(edit stations: [Station]) -> Summary {
+  var summaries = List<Summary>()
+  for edit station in stations { summaries.push(station.close_interval()) }
+  lda.merge(summaries)
+}
+```
+```text
+lost 0 of 4
+average delay 65, from 4 packets
+```
+
+A summary's `coverage` has its `first_interval` and `last_interval`, and `is_complete()` if it covers all of its end's queues. If it doesn't, `queue_count()` and `missing_queues()` say what's still needed. A complete one forgets its queue count. The summary's own `interval` is its first.
+
+You can merge summaries that were decoded, or merged already. A merge fails with the first of these that applies:
+
+| Reason | When |
+|-|-|
+| `nothing_to_merge` | There are no summaries. |
+| `different_layouts` | Their layouts differ. |
+| `different_queue_counts` | Two incomplete summaries share an interval, but have different queue counts. |
+| `overlap` | Two cover the same queue in the same interval, even if it was empty. A complete one covers every queue. |
+| `gap` | The intervals aren't an unbroken run in which either every interval is complete, or all have the same queues of the same count. |
+| `too_many_packets` | The result would have over 2^56 packets. |
+
+- **Ids** have to be unique across a merged run and its neighbors, and across all of its queues.
+- **A run's losses add up,** and spoil more buckets than one interval's would. The layout has to suit the loss of the whole run.
+- **Merging can't tell one end's summaries from the other's.** It accepts the sender's queue 0 of 2 with the receiver's queue 1 of 2, so keep the two ends' summaries apart.
+- **The ends can be upgraded separately.** The first version's bytes decode as one complete interval, and a complete summary of one interval encodes to those same bytes. The first version refuses any other as `invalid_summary`.
 
 ## What's proved
-These hold for every layout and any packets. The laws are in proved.stet, in terms that rules.stet and placement.stet define.
+These hold for every layout and any packets. The laws are in proved.stet and on the functions themselves, in terms that rules.stet, merge_rules.stet and placement.stet define.
 
 **Recording**
 - Every bucket of every bank has the count, time sum and check value of just the packets that belong in it, whatever mix of `record` and `record_all` recorded them.
 - Recording never allocates, and can only panic by overflowing a bucket.
-- `summary` never indexes outside its tables.
+- `summary` never indexes outside its tables, and covers just its station's queue and interval.
+- `Station.for_queue` accepts exactly the queues from 0 to n - 1 of n, for n up to 4,096.
+- `close_interval` returns a summary of every packet that was recorded, and leaves the station with none, in the next interval, with the same layout and queue. It fails just in the largest interval, and then changes nothing.
+
+**Merging**
+- A merged summary's tables are exactly those of one station that recorded all the same packets, however the merging was ordered or grouped.
+- It covers just what the summaries covered, and no queue's interval is counted twice.
+- A merge is refused exactly when one of the six reasons applies, and with the first that does. It always ends, and never panics or overflows, short of running out of memory.
+- If a merged summary gets a report, then the summaries that were merged had each queue of each of its intervals exactly once.
+- `missing_queues()` has just the queues that aren't covered.
 
 **Comparing**
 - A bucket whose counts or check values disagree never contributes to a delay, whether a bank's or the combined one.
@@ -71,12 +137,13 @@ These hold for every layout and any packets. The laws are in proved.stet, in ter
 - There's no estimate exactly when no bucket is usable, and each bank's counts of usable and spoiled buckets are right.
 - `sent` and `received` are the numbers of packets recorded, and `lost()` is their difference, however many buckets are spoiled.
 - `average()` is the total divided by the support, and `loss_rate()` is the loss divided by what was sent, both in floating point.
-- `compare` refuses exactly the summaries whose layouts or intervals differ.
+- `compare` refuses exactly the summaries whose layouts, first intervals or last intervals differ, or that are incomplete, and gives the first reason that applies.
 
 **Sending**
-- A summary decodes as it was encoded.
+- A summary decodes as it was encoded, with its coverage.
+- A complete summary of one interval is written in the first version's format, and that format's reader refuses any other.
 - Input of any size is refused if its checksum is wrong, and changing any one byte of an encoded summary makes it wrong.
-- A station never makes banks that contradict each other, in the sense given below.
+- Neither a station nor a merge ever makes banks that contradict each other, in the sense given below.
 - No input can make `decode` or `compare` panic or overflow, short of running out of memory.
 
 ## Where the proofs stop
@@ -84,16 +151,18 @@ These hold for every layout and any packets. The laws are in proved.stet, in ter
 - A bucket with two or more strays or duplicates in lost packets' places can agree by chance. That's likelier in a wide, sparse bank, whose buckets hold similar hashes. It's about once in 2^60 with the default layout, 2^48 with two million buckets, and 2^25 with 256 buckets that sample one in 2^32. Damage to several bytes can pass the checksum, about once in 2^32.
 - They're about calls that return. A layout that's too large for memory isn't refused in advance, and ends the program, so check the size of one that comes from a peer.
 - They take the times as given, so they can't tell whether the clocks were synchronized.
+- They take each station's queue and queue count as given. If an end has more queues than its stations were told, the others' packets read as loss.
 
 ## What's checked at run time
-- `decode` refuses a summary if its layout is invalid, its banks don't fit the layout, it has over 2^56 packets, or its banks contradict each other. That means that a bucket isn't the next bank's bucket plus some more packets, or has a time sum that its count can't reach, or is empty and has a check value. It doesn't look for ids that have the check values, so a well-made forgery passes.
-- `summary` checks its sums, and its result's shape and number of packets. So it panics past 2^56 packets.
+- `decode` refuses a summary if its coverage is impossible, its layout is invalid, its banks don't fit the layout, it has over 2^56 packets, or its banks contradict each other. That means that a bucket isn't the next bank's bucket plus some more packets, or has a time sum that its count can't reach, or is empty and has a check value. It doesn't look for ids that have the check values, so a well-made forgery passes.
+- `summary` checks its sums, and its result's shape and number of packets. So it panics past 2^56 packets, and so does `close_interval`.
 
 ## What's only tested
 - That the hash is SplitMix64's and spreads packets evenly, that the default seed doesn't favor a counter's first ids, and that estimates under loss are close to the truth.
 - That the check value reveals several strays or duplicates in one bucket.
 - That a summary that's cut short or has extra bytes is refused.
-- That the encoding is the same as the first version's.
+- That this version's copy of the first format has the same bytes as the first version wrote.
+- What `queue_count()` returns, and that `missing_queues()` is in rising order.
 - That rounding keeps the sign of `average()` and `loss_rate()`.
 
-The tests also compare recording and whole reports with a plain version that keeps every packet, and test/large.stet measures five million packets with up to two million columns.
+The tests also compare recording and whole reports with a plain version that keeps every packet, and merged coverage with one that looks at every interval. test/large.stet measures five million packets with up to two million columns, and test/large_merge.stet merges up to 4,096 queues and up to 200,000 intervals.
