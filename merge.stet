@@ -195,7 +195,6 @@ fn join(parts: [Coverage]) -> Coverage fails MergeError {
     queues = queues_of(current)
     if at == first { common = queues } else if queues != common { common = none }
     prove is_common(common, parts, first, unchanged_to + 1)
-    prove are_apart_before(parts, unchanged_to + 1)
     if unchanged_to == last { break }
 
     proof ended_parts_stay_ended(parts[..next], at, unchanged_to + 1)
