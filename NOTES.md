@@ -1,7 +1,7 @@
 # Notes
 
 ## Open questions about the spec
-None.
+- **What should a marker do if its number isn't after the station's interval?** The ticket doesn't say, and a cable can repeat a marker or deliver one late. For now, closing is refused as `stale_marker` and changes nothing, since going back would cover an interval twice (rule 8). So a station that gets ahead of the sender, because a marker's number was damaged or the sender began counting again, refuses markers until the sender passes it or it's replaced.
 
 ## Rules that must always hold
 1. A bucket whose counts or check values disagree never contributes to the delay.
@@ -14,13 +14,16 @@ None.
 8. No queue's interval is ever counted twice, and no report is made while one is missing. So a missing queue never reads as loss.
 9. Closing an interval loses no packet, and carries none into the next.
 10. The first version's bytes decode as one complete interval, and a complete summary of one interval encodes to exactly those bytes. The first version refuses every other summary.
+11. Closing with a marker's number gives exactly the summary of closing each of those intervals in turn and merging the results.
+12. After lost markers, the next marker that arrives puts the receiver back in step with the sender.
 
 ## Other rules
 - A bucket that's empty at both ends agrees, but isn't usable, since it has no packet to measure.
 - A negative delay is reported as it is. It means that the clocks aren't synchronized, or that the two ends were swapped.
 - `decode` refuses banks that contradict each other. Each bucket has to be the next bank's bucket plus some more packets, and an empty bucket has no time sum or check value. It doesn't try to find ids that have the check values.
 - `decode` refuses coverage whose last interval is before its first, or whose queue count isn't from 1 to 4,096. It also refuses an incomplete summary that has no queue or misses none, or whose queues are out of range, repeated or out of order.
-- Interval numbers don't wrap around, so 2^64 - 1 and 0 aren't neighbors.
+- Interval numbers don't wrap around, so 2^64 - 1 and 0 aren't neighbors. A station in interval 2^64 - 1 refuses every marker.
+- A marker can take a station to any later interval, and closing takes the same time and memory however far that is.
 
 The owner has decided these:
 - **The banks are combined by column.** They overlap, so adding them up would count some packets twice. Each column is taken from the densest bank whose bucket is usable there, and each bank is also reported alone.
