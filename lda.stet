@@ -15,6 +15,7 @@ pub type Layout = layout.Layout
 pub type LayoutError = layout.LayoutError
 
 pub type CloseError = station.CloseError
+pub type MarkerError = station.MarkerError
 pub type Packet = station.Packet
 pub type QueueError = station.QueueError
 pub type Station = station.Station

@@ -173,6 +173,18 @@ pub fn Station.summary(self) -> Summary {
   claim result.coverage.last_interval == @interval
   claim result.coverage.queues.count == @queue_count and result.coverage.queues.present == [@queue]
 
+  @summary_through(@interval)
+}
+
+// Returns the banks as a summary of the run from the station's interval to `last`.
+fn Station.summary_through(self, last: u64) -> Summary {
+  proved require @interval <= last
+  claim never panics except [Bucket.absorb, Summary.new]
+  claim summarizes(result, @recorded)
+  claim result.layout == @layout and result.interval == @interval
+  claim result.coverage.last_interval == last
+  claim result.coverage.queues.count == @queue_count and result.coverage.queues.present == [@queue]
+
   width = @layout.buckets
   var banks = List<List<Bucket>>(), running = List.filled(width, Bucket {})
   for bank in reverse 0..@layout.bank_count() {
@@ -202,7 +214,7 @@ pub fn Station.summary(self) -> Summary {
   banks.reverse()
   proof recorded_banks_are_nested(banks, @layout, @recorded)
   queues = Queues { count: @queue_count, present: [@queue] }
-  Summary.new(@layout, Coverage.new(@interval, @interval, queues), banks)
+  Summary.new(@layout, Coverage.new(@interval, last, queues), banks)
 }
 
 pub type CloseError = last_interval
@@ -225,8 +237,46 @@ pub fn Station.close_interval(edit self) -> Summary fails CloseError {
 
   if @interval == u64.max_value() { fail :last_interval }
   closed = @summary()
+  @begin_interval(@interval + 1)
+  closed
+}
+
+// The marker's number isn't after the station's interval, as when a marker is repeated or late.
+pub type MarkerError = stale_marker
+
+MarkerError is Shown {
+  fn text(self) -> Text { "the marker's number isn't after the station's interval" }
+}
+
+// Returns one summary of the intervals from the station's to the one before `marker`, and goes on
+// to the interval `marker` with empty tables. A stale marker changes nothing, since going back
+// would cover an interval twice.
+pub fn Station.close_at_marker(edit self, marker: u64) -> Summary fails MarkerError {
+  claim never panics except [Bucket.absorb, Summary.new]
+  claim fails == (marker <= old @interval)
+  claim if fails { identical(self, old self) }
+  claim if succeeds {
+    result.layout == @layout and summarizes(result, old @recorded)
+  }
+
+  claim if succeeds {
+    result.coverage.first_interval == old @interval
+      and result.coverage.last_interval == marker - 1
+      and result.coverage.queues.count == @queue_count
+      and result.coverage.queues.present == [@queue]
+  }
+
+  claim if succeeds { @recorded.is_empty() and @interval == marker }
+  claim @layout == old @layout and @queue == old @queue and @queue_count == old @queue_count
+
+  if marker <= @interval { fail :stale_marker }
+  closed = @summary_through(marker - 1)
+  @begin_interval(marker)
+  closed
+}
+
+fn Station.begin_interval(edit self, interval: u64) {
   @cells.fill(Bucket {})
   @recorded = proof_only([])
-  @interval += 1
-  closed
+  @interval = interval
 }

@@ -1,3 +1,5 @@
+import codec
+import ./merge { merge }
 import ./model { SmallLayout, plain_bucket, plain_column, summary_of }
 
 fn expect_plain_buckets(layout: Layout, packets: [Packet]) {
@@ -136,4 +138,79 @@ test "a plain station is queue 0 of 1" {
 test "an impossible queue is refused" {
   expect Station.for_queue(Layout.new(), each(2, -1), 2) fails :bad_queue
   expect Station.for_queue(Layout.new(), 0, each(0, -1, 4097)) fails :bad_queue_count
+}
+
+fn tiny_station() -> Station {
+  var station = Station.new(Layout.new(1, [1], seed: 5), interval: 7)
+  station.record_all([Packet { id: 1, time: 1000 }, Packet { id: 2, time: 1010 }])
+  station
+}
+
+test "closing at the next marker is the same as closing without a number" {
+  var station = tiny_station(), counting = tiny_station()
+  closed = station.close_at_marker(8)
+  expect closed == counting.close_interval()
+  expect station.summary() == Station.new(station.layout, interval: 8).summary()
+  expect codec.hex(closed.encode())
+    == "83a54b347f3eb60761a103529a36af45e419da071f93d42e6ac82458540283c502e9ec81ee010541011451341e"
+}
+
+test "closing at a later marker gives a run" {
+  var station = tiny_station()
+  closed = station.close_at_marker(9)
+  expect station.summary() == Station.new(station.layout, interval: 9).summary()
+  expect closed.coverage.first_interval == 7 and closed.coverage.last_interval == 8
+  expect closed.coverage.is_complete() and closed.packets() == 2
+  expect codec.hex(closed.encode())
+    == "ff83ea41347f3eb683fe19bea0a6e108826c0245e44100010761a103529a36af45e419da071f93d42e6ac82458540283c502e9ec81ee01054101dc3fdf03"
+}
+
+test "a marker can take a queue from the first interval to the largest" {
+  var station = Station.for_queue(Layout.new(), 3, 4, interval: 0)
+  station.record(Packet { id: 1, time: 1000 })
+  closed = station.close_at_marker(u64.max_value())
+  expect closed.coverage.first_interval == 0
+  expect closed.coverage.last_interval == u64.max_value() - 1
+  expect closed.packets() == 1 and closed.coverage.missing_queues() == [0, 1, 2]
+  expect Summary.decode(closed.encode()) == closed
+  expect station.interval == u64.max_value() and station.queue == 3 and station.queue_count == 4
+  expect station.summary() == Station.for_queue(Layout.new(), 3, 4, u64.max_value()).summary()
+}
+
+test "a stale marker is refused, and the station keeps its packets" {
+  (interval, marker) = each(
+    (u64(7), u64(7)),
+    (u64(7), u64(6)),
+    (u64(7), u64(0)),
+    (u64(0), u64(0)),
+    (u64.max_value(), u64.max_value()),
+    (u64.max_value(), u64(0)),
+  )
+
+  var station = Station.new(Layout.new(), interval)
+  station.record(Packet { id: 1, time: 1000 })
+  before = station.summary()
+  expect station.close_at_marker(marker) fails :stale_marker
+  expect station.summary() == before and before.packets() == 1
+}
+
+test "closing at a marker is the same as closing each interval and merging" (
+  small: SmallLayout,
+  earlier: List<List<Packet>>,
+  last: List<Packet>,
+) {
+  intervals = earlier + [last]
+  (queue, count) = each((0, 1), (2, 5))
+  first = each(u64(0), u64.max_value() - u64(intervals.size))
+  var counting = Station.for_queue(small.layout(), queue, count, first)
+  var marked = Station.for_queue(small.layout(), queue, count, first)
+  var summaries = List<Summary>()
+  for packets in intervals {
+    counting.record_all(packets)
+    summaries.push(counting.close_interval())
+    marked.record_all(packets)
+  }
+
+  expect marked.close_at_marker(counting.interval) == merge(summaries)
+  expect marked.summary() == counting.summary()
 }
