@@ -1,6 +1,7 @@
 // Measurements with several queues and intervals, through the package's own calls.
 
 import codec
+import ./model { SmallLayout, plain_report }
 
 fn packet(id: u64, time: Int) -> Packet { Packet { id, time } }
 
@@ -146,4 +147,107 @@ test "the first reason is given, even if it's in the last interval" {
   expect merge(faults + [other_layout]) fails :different_layouts
   for order in every_order(faults) { expect merge(order) fails :different_queue_counts }
   expect merge(faults[..4]) fails :overlap
+}
+
+// Returns an end's summaries of 3,000 packets. A marker follows each thousand, unless it's `lost`.
+fn split_by_markers(delay: Int, lost: [u64]) -> List<Summary> {
+  var recorder = Station.new(Layout.new(), interval: 7), summaries = List<Summary>()
+  for id in 0..3000 {
+    recorder.record(packet(u64(id), 100 * id + delay))
+    marker = u64(8 + id / 1000)
+    if id % 1000 == 999 and not lost.has(marker) {
+      summaries.push(recorder.close_at_marker(marker))
+    }
+  }
+
+  summaries
+}
+
+test "the marker after a lost one puts the receiver back in step" {
+  sent = split_by_markers(0, lost: [])
+  received = split_by_markers(50_000, lost: [8])
+  expect compare(sent[0], received[0]) fails :different_intervals
+
+  run = compare(merge(sent[..2]), received[0])
+  expect run.sent == 2000 and run.lost() == 0
+  expect run.delay == Delay { total: 100_000_000, packets: 2000 }
+
+  ninth = compare(sent[2], received[1])
+  expect ninth.sent == 1000 and ninth.lost() == 0
+  expect ninth.delay == Delay { total: 50_000_000, packets: 1000 }
+}
+
+test "one of an end's queues may miss a marker that another gets" {
+  sent = merge([
+    queue(0, 1, [packet(1, 1000), packet(2, 1010)]),
+    queue(0, 1, [packet(3, 2000), packet(4, 2010)], interval: 8),
+  ])
+
+  var stations = List.filled_by(2, n => Station.for_queue(Layout.new(), n, 2, interval: 7))
+  stations[0].record(packet(1, 1050))
+  seventh = stations[0].close_at_marker(8)
+  stations[0].record(packet(3, 2070))
+  eighth = stations[0].close_at_marker(9)
+  stations[1].record_all([packet(2, 1070), packet(4, 2090)])
+  run = stations[1].close_at_marker(9)
+
+  expect is_run(run, 7, 8) and run.coverage.missing_queues() == [0]
+  expect compare(sent, run) fails :incomplete_receiver
+  expect merge([run, seventh]) fails :gap
+
+  found = compare(sent, merge(each(every_order([run, seventh, eighth]))))
+  expect found.sent == 4 and found.received == 4
+  expect found.delay == Delay { total: 260, packets: 4 }
+}
+
+test "an outage's packets are lost, and its markers aren't needed" {
+  sent = merge(List.filled_by(3, n => {
+    queue(0, 1, [packet(u64(1 + n), 1000 + 1000 * n)], interval: u64(7 + n))
+  }))
+
+  var receiver = Station.new(Layout.new(), interval: 7)
+  receiver.record(packet(1, 1050))
+  found = compare(sent, receiver.close_at_marker(10))
+  expect found.sent == 3 and found.lost() == 2
+  expect found.delay == Delay { total: 50, packets: 1 }
+}
+
+type CableEvent =
+  | packet_arrives
+  | packet_is_lost
+  | marker_arrives
+  | marker_is_lost
+  | marker_is_stale
+
+test "each run is measured like its own packets, whatever happens to the markers" (
+  small: SmallLayout,
+  events: List<CableEvent>,
+) {
+  layout = small.layout()
+  var sender = Station.new(layout, interval: 7), receiver = Station.new(layout, interval: 7)
+  var unreported = List<Summary>(), departures = List<Packet>(), arrivals = List<Packet>()
+  for n, event in events + [CableEvent.marker_arrives] {
+    match event {
+      :packet_arrives | :packet_is_lost => {
+        departures.push(packet(u64(n), 100 * n))
+        sender.record(packet(u64(n), 100 * n))
+        if event is :packet_arrives {
+          arrivals.push(packet(u64(n), 101 * n))
+          receiver.record(packet(u64(n), 101 * n))
+        }
+      }
+      :marker_is_lost => unreported.push(sender.close_interval())
+      :marker_is_stale =>
+        expect receiver.close_at_marker(receiver.interval - u64(n % 3)) fails :stale_marker
+      :marker_arrives => {
+        unreported.push(sender.close_interval())
+        received = Summary.decode(receiver.close_at_marker(sender.interval).encode())
+        expect compare(merge(unreported), received) == plain_report(layout, departures, arrivals)
+        expect receiver.summary() == sender.summary()
+        unreported.clear()
+        departures.clear()
+        arrivals.clear()
+      }
+    }
+  }
 }

@@ -49,6 +49,30 @@ fn check_late_queue(layout: Layout, intervals: Int) {
   }
 }
 
+// Each of the receiver's queues misses different markers, and queue 0 misses all but the last.
+fn check_lost_markers(layout: Layout, queues: Int, intervals: Int, per_interval: Int) {
+  var stations = List.filled_by(queues, queue => Station.for_queue(layout, queue, queues))
+  var summaries = List<Summary>()
+  for marker in 1..=intervals {
+    for n in (marker - 1) * per_interval..marker * per_interval {
+      stations[n % queues].record(Packet { id: u64(n), time: gap * n + delay })
+    }
+
+    for queue in 0..queues {
+      if marker == intervals or (queue > 0 and (marker + queue) % (1 + queue % 7) == 0) {
+        summaries.push(stations[queue].close_at_marker(u64(marker)))
+      }
+    }
+  }
+
+  sent = lda.merge(record_end(layout, 1, intervals, per_interval, 0))
+  report = lda.compare(sent, lda.merge(summaries))
+  packets = intervals * per_interval
+  if report.lost() != 0 or report.delay != Delay { total: delay * packets, packets } {
+    panic("{queues} queues that missed markers over {intervals} intervals weren't measured exactly")
+  }
+}
+
 fn main() {
   check_port(Layout.new(), 64, 48, 60, 50_000)
 
@@ -57,4 +81,8 @@ fn main() {
   check_port(tiny, 4096, 4095, 60, 10_000)
   check_port(tiny, 1, 2, 200_000, 20)
   check_late_queue(tiny, 60)
+
+  check_lost_markers(Layout.new(), 64, 60, 100_000)
+  check_lost_markers(tiny, 4096, 60, 10_000)
+  check_lost_markers(tiny, 3, 200_000, 20)
 }
