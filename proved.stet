@@ -4,10 +4,14 @@ part proofs/laws
 
 import crc
 import ./bucket { Bucket }
+import ./coverage { Coverage }
 import ./layout { Layout, check_of, checks_differ }
 import ./lda
-import ./merge { merge }
-import ./merge_rules { bucket_at, coverages, is_sum_at, parts_in, times_covered }
+import ./merge { merge, union_is_unique }
+import ./merge_rules {
+  add_up_to, are_apart, bucket_at, counts_agree, coverages, has_no_overlap, is_sum_at, is_union,
+  parts_in, times_covered, total_packets,
+}
 import ./placement {
   belongs_in, column_for, hash_for, holds, is_sampled, packets_in, summarizes, total_check,
   total_time,
@@ -350,4 +354,72 @@ pub fn measure(layout: Layout, departures: [Packet], arrivals: [Packet]) -> Repo
   }
 
   lda.compare(sent, received)
+}
+
+// One copy of a station closes each of the intervals in turn, and the other only gets the marker
+// that ends the last. Nothing is refused, and the second's summary is the merge of the first's.
+pub fn a_run_is_its_intervals_merged(empty: Station, intervals: [List<Packet>]) -> Bool {
+  proved require empty.recorded.is_empty()
+  require intervals.size > 0, u64(intervals.size) <= u64.max_value() - empty.interval
+  claim succeeds and result
+
+  var counting = copy empty, marked = copy empty, summaries = List<Summary>()
+  for at, packets in intervals {
+    invariant is_same_queue(counting, empty) and is_same_queue(marked, empty)
+    invariant counting.interval == empty.interval + at and counting.recorded.is_empty()
+    invariant marked.interval == empty.interval
+    invariant marked.recorded == intervals[..at].flat_map(share => share)
+    invariant summaries.size == at and were_closed_in_turn(summaries, empty)
+    invariant every i, summary in summaries { summarizes(summary, intervals[i]) }
+
+    counting.record_all(packets)
+    summaries.push(counting.close_interval())
+    marked.record_all(packets)
+  }
+
+  spec all = marked.recorded
+  run = marked.close_at_marker(counting.interval)
+  proof {
+    totals_are_true(run, all)
+    shares_add_up(summaries, intervals)
+    intervals_make_a_run(coverages(summaries), run.coverage)
+    merging_keeps_every_packet(summaries, intervals, all)
+  }
+
+  merged = merge(summaries)
+  proof {
+    packets_decide_the_tables(merged, run, all)
+    union_is_unique(coverages(summaries), merged.coverage, run.coverage)
+  }
+
+  run == merged
+}
+
+// The sender ends each interval with a marker, and only some of those arrive. None of them is
+// refused. Each gives a summary of just the sender's intervals since the one that arrived before
+// it, and leaves the receiver empty in the sender's interval.
+pub fn any_marker_restores_step(
+  take sender: Station,
+  take receiver: Station,
+  marker_arrives: [Bool],
+) -> Bool {
+  require receiver.interval == sender.interval
+  require u64(marker_arrives.size) <= u64.max_value() - sender.interval
+  claim succeeds and result
+
+  var unreported = sender.interval
+  for at, arrives in marker_arrives {
+    invariant sender.interval == old sender.interval + at
+    invariant receiver.interval == unreported and unreported <= sender.interval
+
+    sent = sender.close_interval()
+    if not arrives { continue }
+    run = receiver.close_at_marker(sender.interval).coverage
+    if run.first_interval != unreported or run.last_interval != sent.interval { return false }
+    if receiver.interval != sender.interval { return false }
+    prove receiver.recorded.is_empty()
+    unreported = sender.interval
+  }
+
+  true
 }

@@ -14,3 +14,14 @@ test "a whole measurement matches a version that keeps every packet" (
   layout = small.layout()
   expect measure(layout, departures, arrivals) == plain_report(layout, departures, arrivals)
 }
+
+test "the laws about markers hold for calls that do return" (
+  small: SmallLayout,
+  earlier: List<List<Packet>>,
+  last: List<Packet>,
+  marker_arrives: List<Bool>,
+) {
+  queue = Station.for_queue(small.layout(), 2, 5, interval: 7)
+  expect a_run_is_its_intervals_merged(queue, earlier + [last])
+  expect any_marker_restores_step(Station.new(small.layout(), interval: 7), queue, marker_arrives)
+}

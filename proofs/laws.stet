@@ -216,3 +216,68 @@ proof fn totals_ignore_order(
 
   prove is_permutation(here, there)
 }
+
+spec fn is_same_queue(one: Station, other: Station) -> Bool {
+  one.layout == other.layout and one.queue == other.queue and one.queue_count == other.queue_count
+}
+
+// The summaries are of the station's queue, in one interval after another from its own.
+spec fn were_closed_in_turn(summaries: [Summary], station: Station) -> Bool {
+  every i, summary in summaries {
+    summary.layout == station.layout
+      and summary.coverage.first_interval == station.interval + i
+      and summary.coverage.last_interval == station.interval + i
+      and summary.coverage.queues.count == station.queue_count
+      and summary.coverage.queues.present == [station.queue]
+  }
+}
+
+proof fn shares_add_up(summaries: [Summary], shares: [List<Packet>]) {
+  require shares.size == summaries.size
+  require every i, summary in summaries { summarizes(summary, shares[i]) }
+  decreases summaries.size
+  claim total_packets(summaries) == shares.flat_map(share => share).size
+
+  if summaries.size > 0 {
+    spec n = summaries.size - 1
+    shares_add_up(summaries[..n], shares[..n])
+    columns_cover_all(summaries[n].layout, shares[n])
+    prove count_in(summaries[n].banks[0]) == shares[n].size
+    prove shares.flat_map(share => share) == shares[..n].flat_map(share => share) + shares[n]
+  }
+}
+
+spec fn are_single_intervals(parts: [Coverage], first: Int) -> Bool {
+  every i, part in parts {
+    part.first_interval == first + i and part.last_interval == first + i
+  }
+}
+
+// A run's own intervals give a merge no reason to refuse them, and cover just that run.
+proof fn intervals_make_a_run(parts: [Coverage], run: Coverage) {
+  require are_single_intervals(parts, run.first_interval)
+  require run.last_interval == run.first_interval + parts.size - 1
+  require every part in parts { part.queues == run.queues }
+  claim counts_agree(parts) and has_no_overlap(parts) and is_union(run, parts)
+
+  prove every interval in 0..1 << 64 { are_apart(parts_in(parts, interval)) } by {
+    interval_has_its_own_part(parts, run.first_interval, interval)
+  }
+
+  prove every interval in run.first_interval..run.last_interval + 1 {
+    add_up_to(parts_in(parts, interval), run.queues)
+  } by {
+    interval_has_its_own_part(parts, run.first_interval, interval)
+  }
+}
+
+proof fn interval_has_its_own_part(parts: [Coverage], first: Int, interval: Int) {
+  require are_single_intervals(parts, first)
+  decreases parts.size
+  claim parts_in(parts, interval)
+    == if first <= interval < first + parts.size { [parts[interval - first]] } else { [] }
+
+  if parts.size > 0 {
+    interval_has_its_own_part(parts[..parts.size - 1], first, interval)
+  }
+}

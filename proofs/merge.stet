@@ -193,3 +193,17 @@ proof fn counts_add_up(total: [Bucket], a: [Bucket], b: [Bucket]) {
     counts_add_up(total[..a.size - 1], a[..a.size - 1], b[..a.size - 1])
   }
 }
+
+// Only one coverage can say just what some parts cover.
+internal proof fn union_is_unique(parts: [Coverage], one: Coverage, other: Coverage) {
+  require is_union(one, parts), is_union(other, parts)
+  claim one == other
+
+  prove parts_in(parts, one.first_interval).size > 0
+  prove parts_in(parts, one.last_interval).size > 0
+  prove parts_in(parts, other.first_interval).size > 0
+  prove parts_in(parts, other.last_interval).size > 0
+  prove one.first_interval == other.first_interval and one.last_interval == other.last_interval
+
+  sum_of_queues_is_unique(parts_in(parts, one.first_interval), one.queues, other.queues)
+}
