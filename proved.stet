@@ -9,8 +9,8 @@ import ./layout { Layout, check_of, checks_differ }
 import ./lda
 import ./merge { merge, union_is_unique }
 import ./merge_rules {
-  add_up_to, are_apart, bucket_at, counts_agree, coverages, has_no_overlap, is_sum_at, is_union,
-  parts_in, times_covered, total_packets,
+  are_apart, bucket_at, counts_agree, coverages, has_no_overlap, is_sum_at, is_union, parts_in,
+  times_covered, total_packets,
 }
 import ./placement {
   belongs_in, column_for, hash_for, holds, is_sampled, packets_in, summarizes, total_check,
@@ -417,6 +417,8 @@ pub fn any_marker_restores_step(
     run = receiver.close_at_marker(sender.interval).coverage
     if run.first_interval != unreported or run.last_interval != sent.interval { return false }
     if receiver.interval != sender.interval { return false }
+
+    // This part of the law is a step, since code can't read `recorded`.
     prove receiver.recorded.is_empty()
     unreported = sender.interval
   }

@@ -243,7 +243,6 @@ proof fn shares_add_up(summaries: [Summary], shares: [List<Packet>]) {
     shares_add_up(summaries[..n], shares[..n])
     columns_cover_all(summaries[n].layout, shares[n])
     prove count_in(summaries[n].banks[0]) == shares[n].size
-    prove shares.flat_map(share => share) == shares[..n].flat_map(share => share) + shares[n]
   }
 }
 
@@ -261,12 +260,6 @@ proof fn intervals_make_a_run(parts: [Coverage], run: Coverage) {
   claim counts_agree(parts) and has_no_overlap(parts) and is_union(run, parts)
 
   prove every interval in 0..1 << 64 { are_apart(parts_in(parts, interval)) } by {
-    interval_has_its_own_part(parts, run.first_interval, interval)
-  }
-
-  prove every interval in run.first_interval..run.last_interval + 1 {
-    add_up_to(parts_in(parts, interval), run.queues)
-  } by {
     interval_has_its_own_part(parts, run.first_interval, interval)
   }
 }

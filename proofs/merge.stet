@@ -199,11 +199,11 @@ internal proof fn union_is_unique(parts: [Coverage], one: Coverage, other: Cover
   require is_union(one, parts), is_union(other, parts)
   claim one == other
 
+  // Each one's first and last intervals have a part, which lies within the other.
   prove parts_in(parts, one.first_interval).size > 0
   prove parts_in(parts, one.last_interval).size > 0
   prove parts_in(parts, other.first_interval).size > 0
   prove parts_in(parts, other.last_interval).size > 0
-  prove one.first_interval == other.first_interval and one.last_interval == other.last_interval
 
   sum_of_queues_is_unique(parts_in(parts, one.first_interval), one.queues, other.queues)
 }
