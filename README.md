@@ -41,6 +41,7 @@ average delay 62.5, from 2 packets
 | `record(packet)`, `record_all(packets)` | Records one packet, or a batch more quickly. |
 | `summary()` | Returns the banks, which `encode()` and `Summary.decode(bytes)` carry to the other end. |
 | `close_interval()` | Returns the summary, and goes on, empty, with the next interval. In interval 2^64 - 1 it fails, and changes nothing. |
+| `close_at_marker(marker)` | Returns one summary of the intervals from the station's to `marker - 1`, and goes on, empty, with the interval `marker`. If that isn't after the station's, it fails with `stale_marker`, and changes nothing. |
 | `merge(summaries)` | Combines one end's summaries of different queues and intervals, in any order. |
 | `compare(sent, received)` | Returns a report. It fails if the layouts differ, the first or last intervals differ, or the sender's or the receiver's summary is incomplete, in that order. |
 
@@ -48,7 +49,7 @@ A report has `sent`, `received`, `lost()` and `loss_rate()`. Its `delay` has the
 
 - **Times** can be in any unit, and delays come back in that unit. The clocks have to be synchronized, since any offset counts as delay. They mustn't wrap around, so extend a 32-bit hardware timestamp first.
 - **Ids** have to be the same at both ends, and unique within an interval and its neighbors. Use a sequence number that runs on from one interval to the next, or a 64-bit hash of the bytes that the cable doesn't change, if those never repeat. If ids restart, a late packet can pass for the next interval's packet with the same id, and the delay is then wrong with no warning.
-- **Intervals** have to cover the same packets at both ends, so end one by a marker or a sequence number and not by the clock. A packet in the wrong interval spoils buckets, and shifts the loss by one, unless both ends merge the two intervals. The loss is sent minus received, so duplicates can hide it or make it negative.
+- **Intervals** have to cover the same packets at both ends, so end one by a marker or a sequence number and not by the clock. If a marker can be lost, close with `close_at_marker`, as "Lost markers" shows. A packet in the wrong interval spoils buckets, and shifts the loss by one, unless both ends merge the two intervals. The loss is sent minus received, so duplicates can hide it or make it negative.
 - **The seed** can be any number, but avoid 0. Under it every bank samples the id 0, so under loss that one packet can skew the estimate. If the other end runs a version whose default seed is 0, pass the same seed at both ends, or `compare` refuses their summaries.
 - **A bank works** until an interval loses about `buckets × one_in` packets, so the default layout suits up to about a million losses.
 - **The checks catch accidents, not attacks.** Two different sets of ids can have the same count and 64-bit check value, though that's vanishingly rare by chance.
@@ -111,6 +112,46 @@ You can merge summaries that were decoded, or merged already. A merge fails with
 - **Merging can't tell one end's summaries from the other's.** It accepts the sender's queue 0 of 2 with the receiver's queue 1 of 2, so keep the two ends' summaries apart.
 - **The ends can be upgraded separately.** The first version's bytes decode as one complete interval, and a complete summary of one interval encodes to those same bytes. The first version refuses any other as `invalid_summary`.
 
+## Lost markers
+Have each marker carry the number of the interval that it begins, and give that number to `close_at_marker`. If markers were lost, the summary covers the whole run of intervals since the last one that arrived, and the receiver is back in step. To get a report, merge the sender's intervals into the same run.
+
+```stet
+import cable/lda { Layout, Packet, Station }
+
+fn main() {
+  layout = Layout.new()
+  var sender = Station.new(layout, interval: 7), receiver = Station.new(layout, interval: 7)
+
+  sender.record(Packet { id: 1, time: 1000 })
+  seventh = sender.close_at_marker(8)
+  sender.record(Packet { id: 2, time: 2000 })
+  eighth = sender.close_at_marker(9)
+
+  receiver.record(Packet { id: 1, time: 1050 })
+  // The marker 8 is lost here.
+  receiver.record(Packet { id: 2, time: 2070 })
+  run = receiver.close_at_marker(9)
+
+  report = lda.compare(lda.merge([seventh, eighth]), run)
+  Console.print("intervals {run.coverage.first_interval} to {run.coverage.last_interval}")
+  Console.print("lost {report.lost()} of {report.sent}")
+  if report.delay is some(delay) {
+    Console.print("average delay {delay.average()}, from {delay.packets} packets")
+  }
+}
+```
+```text
+intervals 7 to 8
+lost 0 of 2
+average delay 60, from 2 packets
+```
+
+- **A run can't be split,** since it doesn't say which interval a packet was in. Keep the sender's summaries until the receiver's run arrives. If queues missed different markers, merge from one marker that they all got to another.
+- **A run is like a merged one,** so its ids have to be unique throughout, its losses add up, and the first version refuses its bytes.
+- **An outage can be any length.** Closing takes the same time and memory, however many markers were lost.
+- **A repeated or late marker** fails with `stale_marker`. Catch that and go on recording, since nothing has changed.
+- **A marker's number is taken on trust,** so check that it wasn't damaged. A station never goes back. If it gets ahead of the sender, or the sender begins counting again, it refuses markers until the sender passes it, so replace it with a new station.
+
 ## What's proved
 These hold for every layout and any packets. The laws are in proved.stet and on the functions themselves, in terms that rules.stet, merge_rules.stet and placement.stet define.
 
@@ -120,6 +161,9 @@ These hold for every layout and any packets. The laws are in proved.stet and on 
 - `summary` never indexes outside its tables, and covers just its station's queue and interval.
 - `Station.for_queue` accepts exactly the queues from 0 to n - 1 of n, for n up to 4,096.
 - `close_interval` returns a summary of every packet that was recorded, and leaves the station with none, in the next interval, with the same layout and queue. It fails just in the largest interval, and then changes nothing.
+- `close_at_marker` returns a summary of every packet that was recorded, which covers its queue from the station's interval to the one before the marker's. It leaves the station with none, in the marker's interval, with the same layout and queue. It fails just if the marker isn't after the station's interval, and then changes nothing.
+- That summary equals the one from closing each of those intervals in turn and merging the results, however the packets were spread among them.
+- If two stations start in the same interval, then whichever of the sender's markers are lost, each one that arrives in order is accepted, and puts the receiver in the sender's interval. Its summary covers just the sender's intervals since the last one that arrived.
 
 **Merging**
 - A merged summary's tables are exactly those of one station that recorded all the same packets, however the merging was ordered or grouped.
@@ -155,7 +199,7 @@ These hold for every layout and any packets. The laws are in proved.stet and on 
 
 ## What's checked at run time
 - `decode` refuses a summary if its coverage is impossible, its layout is invalid, its banks don't fit the layout, it has over 2^56 packets, or its banks contradict each other. That means that a bucket isn't the next bank's bucket plus some more packets, or has a time sum that its count can't reach, or is empty and has a check value. It doesn't look for ids that have the check values, so a well-made forgery passes.
-- `summary` checks its sums, and its result's shape and number of packets. So it panics past 2^56 packets, and so does `close_interval`.
+- `summary` checks its sums, and its result's shape and number of packets. So it panics past 2^56 packets, and so do `close_interval` and `close_at_marker`.
 
 ## What's only tested
 - That the hash is SplitMix64's and spreads packets evenly, that the default seed doesn't favor a counter's first ids, and that estimates under loss are close to the truth.
@@ -163,6 +207,7 @@ These hold for every layout and any packets. The laws are in proved.stet and on 
 - That a summary that's cut short or has extra bytes is refused.
 - That this version's copy of the first format has the same bytes as the first version wrote.
 - What `queue_count()` returns, and that `missing_queues()` is in rising order.
+- That closing at a distant marker is quick, by a jump from interval 0 to 2^64 - 1.
 - That rounding keeps the sign of `average()` and `loss_rate()`.
 
-The tests also compare recording and whole reports with a plain version that keeps every packet, and merged coverage with one that looks at every interval. test/large.stet measures five million packets with up to two million columns, and test/large_merge.stet merges up to 4,096 queues and up to 200,000 intervals.
+The tests also compare recording and whole reports with a plain version that keeps every packet, and merged coverage with one that looks at every interval. test/large.stet measures five million packets with up to two million columns, and test/large_merge.stet merges up to 4,096 queues and up to 200,000 intervals, with and without lost markers.
