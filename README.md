@@ -50,7 +50,7 @@ A report has `sent`, `received`, `lost()` and `loss_rate()`. Its `delay` has the
 - **Times** can be in any unit, and delays come back in that unit. The clocks have to be synchronized, since any offset counts as delay. They mustn't wrap around, so extend a 32-bit hardware timestamp first.
 - **Ids** have to be the same at both ends, and unique within an interval and its neighbors. Use a sequence number that runs on from one interval to the next, or a 64-bit hash of the bytes that the cable doesn't change, if those never repeat. If ids restart, a late packet can pass for the next interval's packet with the same id, and the delay is then wrong with no warning.
 - **Intervals** have to cover the same packets at both ends, so end one by a marker or a sequence number and not by the clock. If a marker can be lost, close with `close_at_marker`, as "Lost markers" shows. A packet in the wrong interval spoils buckets, and shifts the loss by one, unless both ends merge the two intervals. The loss is sent minus received, so duplicates can hide it or make it negative.
-- **The seed** can be any number, but avoid 0. Under it every bank samples the id 0, so under loss that one packet can skew the estimate. If the other end runs a version whose default seed is 0, pass the same seed at both ends, or `compare` refuses their summaries.
+- **The seed** can be any number, but avoid 0. Under it every bank samples the id 0, so under loss that one packet can skew the estimate, and the check value is weaker against duplicates. If the other end runs a version whose default seed is 0, pass the same seed at both ends, or `compare` refuses their summaries.
 - **A bank works** until an interval loses about `buckets × one_in` packets, so the default layout suits up to about a million losses.
 - **The checks catch accidents, not attacks.** Two different sets of ids can have the same count and 64-bit check value, though that's vanishingly rare by chance.
 
@@ -153,7 +153,7 @@ average delay 60, from 2 packets
 - **A marker's number is taken on trust,** so check that it wasn't damaged. A station never goes back. If it gets ahead of the sender, or the sender begins counting again, it refuses markers until the sender passes it, so replace it with a new station.
 
 ## What's proved
-These hold for every layout and any packets. The laws are in proved.stet and on the functions themselves, in terms that rules.stet, merge_rules.stet and placement.stet define.
+These hold for every layout and any packets, within the limits under "Where the proofs stop". A bucket is *usable* if it has packets, and its count and check value agree at both ends. The *combined delay* is the report's `delay`, and its *support* is the number of packets behind it. The laws are in proved.stet and on the functions themselves, in terms that rules.stet, merge_rules.stet and placement.stet define.
 
 **Recording**
 - Every bucket of every bank has the count, time sum and check value of just the packets that belong in it, whatever mix of `record` and `record_all` recorded them.
@@ -162,14 +162,14 @@ These hold for every layout and any packets. The laws are in proved.stet and on 
 - `Station.for_queue` accepts exactly the queues from 0 to n - 1 of n, for n up to 4,096.
 - `close_interval` returns a summary of every packet that was recorded, and leaves the station with none, in the next interval, with the same layout and queue. It fails just in the largest interval, and then changes nothing.
 - `close_at_marker` returns a summary of every packet that was recorded, which covers its queue from the station's interval to the one before the marker's. It leaves the station with none, in the marker's interval, with the same layout and queue. It fails just if the marker isn't after the station's interval, and then changes nothing.
-- That summary equals the one from closing each of those intervals in turn and merging the results, however the packets were spread among them.
-- If two stations start in the same interval, then whichever of the sender's markers are lost, each one that arrives in order is accepted, and puts the receiver in the sender's interval. Its summary covers just the sender's intervals since the last one that arrived.
+- Closing at a marker gives the same summary as closing each of those intervals in turn and merging the results, however the packets were spread among them.
+- Lost markers never leave the receiver behind. If both ends start in the same interval, each marker that arrives in order and undamaged is accepted, and puts the receiver in the sender's interval. Its summary has the interval numbers that the sender used since the previous marker that arrived.
 
 **Merging**
-- A merged summary's tables are exactly those of one station that recorded all the same packets, however the merging was ordered or grouped.
-- It covers just what the summaries covered, and no queue's interval is counted twice.
+- A merged summary's tables are exactly those of one station that recorded all the same packets, however the merging was ordered or grouped. Each step has to be accepted by itself, though, so a grouping that leaves a gap is refused.
+- A merged summary covers just what the summaries covered, and no queue's interval is counted twice.
 - A merge is refused exactly when one of the six reasons applies, and with the first that does. It always ends, and never panics or overflows, short of running out of memory.
-- If a merged summary gets a report, then the summaries that were merged had each queue of each of its intervals exactly once.
+- `compare` only accepts a merged summary if its parts had every queue of every interval exactly once.
 - `missing_queues()` has just the queues that aren't covered.
 
 **Comparing**
@@ -185,17 +185,19 @@ These hold for every layout and any packets. The laws are in proved.stet and on 
 
 **Sending**
 - A summary decodes as it was encoded, with its coverage.
-- A complete summary of one interval is written in the first version's format, and that format's reader refuses any other.
+- A complete summary of one interval is written in the first version's format, and this version's copy of that format's reader refuses any other.
 - Input of any size is refused if its checksum is wrong, and changing any one byte of an encoded summary makes it wrong.
-- Neither a station nor a merge ever makes banks that contradict each other, in the sense given below.
+- Neither a station nor a merge ever makes banks that `decode` would refuse as contradicting each other.
 - No input can make `decode` or `compare` panic or overflow, short of running out of memory.
 
 ## Where the proofs stop
-- They use the package's own hash to say where a packet belongs. All that's proved of the hash is that different ids add different amounts to a check value.
-- A bucket with two or more strays or duplicates in lost packets' places can agree by chance. That's likelier in a wide, sparse bank, whose buckets hold similar hashes. It's about once in 2^60 with the default layout, 2^48 with two million buckets, and 2^25 with 256 buckets that sample one in 2^32. Damage to several bytes can pass the checksum, about once in 2^32.
-- They're about calls that return. A layout that's too large for memory isn't refused in advance, and ends the program, so check the size of one that comes from a peer.
+- The proofs use the package's own hash to say where a packet belongs. All that's proved of the hash is that different ids add different amounts to a check value.
+- A bucket with two or more strays or duplicates in lost packets' places can agree by chance. It then counts as usable, and the delay is wrong with no warning. That's likelier in a wide, sparse bank, whose buckets hold similar hashes. It's about once in 2^60 with the default layout, 2^48 with two million buckets, and 2^25 with 256 buckets that sample one in 2^32. Those odds don't hold for the seed 0, under which, for example, two copies of the id 15 have the same check value as the ids 0 and 30.
+- Damage to several bytes can pass the checksum, about once in 2^32.
+- The proofs are about calls that return. A layout that's too large for memory isn't refused in advance, and ends the program, so check the size of one that comes from a peer.
 - They take the times as given, so they can't tell whether the clocks were synchronized.
-- They take each station's queue and queue count as given. If an end has more queues than its stations were told, the others' packets read as loss.
+- They take each station's queue and queue count as given. If an end has more queues than its stations were told, the others' packets read as loss. Nor can they tell which end a summary came from.
+- They take interval numbers as given, and don't show that both ends recorded the same packets under them. A damaged marker, a sender that begins counting again, or a station that starts partway through an interval can give a report with a false loss, and no warning. So discard the reports for those intervals, including the first one after the receiver is back in step.
 
 ## What's checked at run time
 - `decode` refuses a summary if its coverage is impossible, its layout is invalid, its banks don't fit the layout, it has over 2^56 packets, or its banks contradict each other. That means that a bucket isn't the next bank's bucket plus some more packets, or has a time sum that its count can't reach, or is empty and has a check value. It doesn't look for ids that have the check values, so a well-made forgery passes.
