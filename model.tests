@@ -90,7 +90,7 @@ pub fn plain_report(layout: Layout, sent: [Packet], received: [Packet]) -> Repor
   }
 
   delay = plain_delay(supporting, sent, received)
-  Report { sent: sent.size, received: received.size, delay, banks }
+  Report { sent: sent.size, received: received.size, min_strays: 0, delay, banks }
 }
 
 fn plain_delay(ids: Set<u64>, sent: [Packet], received: [Packet]) -> Delay? {

@@ -21,8 +21,15 @@ pub fn Delay.average(self) -> F64 {
 pub data BankReport { one_in: Int, usable_buckets: Int, spoiled_buckets: Int, delay: Delay? }
 
 // `delay` draws on all of the banks, and is none if none has a usable bucket. `banks[0]` is the
-// full bank.
-pub data Report { sent: Size, received: Size, delay: Delay?, banks: List<BankReport> }
+// full bank. At least `min_strays` of the received packets were duplicates or weren't among those
+// sent. Loss can hide more of them.
+pub data Report {
+  sent: Size,
+  received: Size,
+  min_strays: Int,
+  delay: Delay?,
+  banks: List<BankReport>,
+}
 
 // Returns the net loss, which is negative if duplicates and strays outnumber the lost packets.
 pub fn Report.lost(self) -> Int {
@@ -106,7 +113,7 @@ pub fn compare(sent: Summary, received: Summary) -> Report fails Mismatch {
   })
 
   delay = combined_delay(sent.banks, received.banks)
-  Report { sent: sent.packets(), received: received.packets(), delay, banks }
+  Report { sent: sent.packets(), received: received.packets(), min_strays: 0, delay, banks }
 }
 
 fn agree(sent: Bucket, received: Bucket) -> Bool {

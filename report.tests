@@ -123,6 +123,38 @@ test "a late packet is set aside only if the next interval doesn't reuse its id"
   expect reused.banks[0].spoiled_buckets == 0
 }
 
+// Every hundredth packet arrives an interval late, so as many strays come in as go out. The true
+// average is 150,000, and the estimate is 50,000.
+test "slow packets that drop out of the average show as strays" {
+  sent = List.filled_by(100_000, n => Packet { id: u64(500_000 + n), time: 100 * (500_000 + n) })
+  on_time = sent
+    .filter(packet => packet.id % 100 != 0)
+    .map(packet => Packet { ..packet, time: packet.time + 50_000 })
+  late = List
+    .filled_by(1000, n => 400_000 + 100 * n)
+    .map(id => Packet { id: u64(id), time: 100 * id + 10_050_000 })
+
+  report = measure(Layout.new(), sent, on_time + late)
+  expect report.lost() == 0 and report.delay == Delay { total: 281_700_000, packets: 5634 }
+  expect report.min_strays == 337
+}
+
+test "a bucket's strays, worked by hand" {
+  cases: List<(List<u64>, Int)> = [
+    ([2, 1], 0),
+    ([1], 0),
+    ([1, 3], 1),
+    ([1, 1], 1),
+    ([1, 2, 2, 3], 2),
+    ([3], 0),  // The loss hides this stray.
+  ]
+
+  for (received, strays) in cases {
+    report = measure(Layout.new(1, [1], seed: 5), packets_at(0, [1, 2]), packets_at(5, received))
+    expect report.min_strays == strays
+  }
+}
+
 test "an idle cable has no estimate and no loss rate" {
   report = measure(Layout.new(), [], [])
   expect report.delay is none and report.lost() == 0 and report.loss_rate() is none
