@@ -74,8 +74,8 @@ pub fn plain_report(layout: Layout, sent: [Packet], received: [Packet]) -> Repor
   for bank, one_in in layout.one_in {
     var usable_buckets = 0, spoiled_buckets = 0, ids = Set<u64>()
     for column in 0..layout.buckets {
-      sent_ids = packets_in(layout, bank, column, sent).map(packet => packet.id).sorted()
-      received_ids = packets_in(layout, bank, column, received).map(packet => packet.id).sorted()
+      sent_ids = ids_in(layout, bank, column, sent)
+      received_ids = ids_in(layout, bank, column, received)
       if sent_ids != received_ids {
         spoiled_buckets += 1
       } else if not sent_ids.is_empty() {
@@ -89,8 +89,25 @@ pub fn plain_report(layout: Layout, sent: [Packet], received: [Packet]) -> Repor
     supporting.add_all(ids)
   }
 
+  min_strays = plain_strays(layout, sent, received)
   delay = plain_delay(supporting, sent, received)
-  Report { sent: sent.size, received: received.size, min_strays: 0, delay, banks }
+  Report { sent: sent.size, received: received.size, min_strays, delay, banks }
+}
+
+fn ids_in(layout: Layout, bank: Int, column: Int, packets: [Packet]) -> List<u64> {
+  packets_in(layout, bank, column, packets).map(packet => packet.id).sorted()
+}
+
+fn plain_strays(layout: Layout, sent: [Packet], received: [Packet]) -> Int {
+  var strays = 0
+  for column in 0..layout.buckets {
+    sent_ids = ids_in(layout, 0, column, sent)
+    received_ids = ids_in(layout, 0, column, received)
+    strays += max(received_ids.size - sent_ids.size, 0)
+    if received_ids.size == sent_ids.size and received_ids != sent_ids { strays += 1 }
+  }
+
+  strays
 }
 
 fn plain_delay(ids: Set<u64>, sent: [Packet], received: [Packet]) -> Delay? {

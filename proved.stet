@@ -19,7 +19,7 @@ import ./placement {
 import ./report { Delay, Report, compare }
 import ./rules {
   are_sound, column_delay, column_support, count_in, delay_in, disagree, has_right_checksum,
-  is_bank_delay, is_delay, support_in, usable_at,
+  is_bank_delay, is_delay, strays_in, support_in, usable_at,
 }
 import ./station { Packet, Station, samples_are_nested }
 import ./summary { Summary, summary_is_sound }
@@ -242,6 +242,69 @@ pub proof fn loss_spoils_just_its_own_buckets(
   }
 
   claim every packet in lost { not supports(sent, received, packet.id) }
+}
+
+// No packet drops out of the average unnoticed. A report that shows neither loss nor strays has
+// the support of every packet.
+pub proof fn a_clean_report_has_every_packet(sent: Summary, received: Summary) {
+  claim if compare(sent, received) returns report
+      and report.lost() == 0
+      and report.min_strays == 0 {
+    report.banks[0].spoiled_buckets == 0 and (report.delay?.packets else 0) == report.sent
+  }
+
+  if compare(sent, received) returns report and report.lost() == 0 and report.min_strays == 0 {
+    spec here = sent.banks[0]
+    spec there = received.banks[0]
+    spec columns = range_list(0, here.size)
+    summary_is_sound(sent)
+    spoiled_needs_loss_or_strays(here, there, here.size)
+    prove every c in 0..here.size { not disagree(here[c], there[c]) }
+    prove every c in 0..here.size {
+      column_support(sent.banks, received.banks, c, 0) == here[c].count
+    } by {
+      if here[c].count == 0 { empty_column_adds_nothing(sent.banks, received.banks, c, 0) }
+    }
+
+    prove columns.sum(c => column_support(sent.banks, received.banks, c, 0)) == count_in(here)
+  }
+}
+
+// The count of strays is never more than the true number. `delivered` has the ids that were sent
+// and arrived, so it's 0 if packets were only lost or reordered.
+pub proof fn strays_are_never_overcounted(
+  sent: Summary,
+  received: Summary,
+  departures: [Packet],
+  arrivals: [Packet],
+  delivered: [Packet],
+  lost: [Packet],
+  strays: [Packet],
+) {
+  require summarizes(sent, departures), summarizes(received, arrivals)
+  require is_permutation(ids_of(departures), ids_of(delivered + lost))
+  require is_permutation(ids_of(arrivals), ids_of(delivered + strays))
+  claim if compare(sent, received) returns report { 0 <= report.min_strays <= strays.size }
+
+  if compare(sent, received) returns _ {
+    spec layout = sent.layout
+    spec columns = range_list(0, layout.buckets)
+    spec here = sent.banks[0]
+    spec there = received.banks[0]
+    prove every c in 0..layout.buckets {
+      strays_in(here[c], there[c]) <= packets_in(layout, 0, c, strays).size
+    } by {
+      order_is_ignored(layout, 0, c, departures, delivered + lost)
+      order_is_ignored(layout, 0, c, arrivals, delivered + strays)
+      prove packets_in(layout, 0, c, delivered + lost)
+        == packets_in(layout, 0, c, delivered) + packets_in(layout, 0, c, lost)
+      prove packets_in(layout, 0, c, delivered + strays)
+        == packets_in(layout, 0, c, delivered) + packets_in(layout, 0, c, strays)
+    }
+
+    columns_cover_all(layout, strays)
+    sum_le(columns, c => strays_in(here[c], there[c]), c => packets_in(layout, 0, c, strays).size)
+  }
 }
 
 // A stray or a duplicate that takes one lost packet's place leaves a bucket's count as it was, but

@@ -3,8 +3,8 @@
 import ./bucket { Bucket }
 import ./rules {
   are_sound, is_bounded, column_delay, column_support, count_in, counts_buckets, delay_in, disagree,
-  has_no_usable_bucket, have_same_shape, is_bank_delay, is_combined_delay, support_in, usable,
-  usable_at,
+  has_no_usable_bucket, have_same_shape, is_bank_delay, is_combined_delay, strays_in_bank,
+  support_in, usable, usable_at,
 }
 import ./summary { Summary, summary_is_sound }
 
@@ -80,6 +80,10 @@ pub fn compare(sent: Summary, received: Summary) -> Report fails Mismatch {
 
   claim if succeeds { result.sent == count_in(sent.banks[0]) }
   claim if succeeds { result.received == count_in(received.banks[0]) }
+  claim if succeeds {
+    result.min_strays == strays_in_bank(sent.banks[0], received.banks[0])
+  }
+
   claim if succeeds {
     result.banks.size == sent.banks.size and every bank in 0..sent.banks.size {
       is_bank_delay(result.banks[bank].delay, sent.banks[bank], received.banks[bank])

@@ -21,6 +21,16 @@ pub spec fn delay_in(sent: Bucket, received: Bucket) -> Int {
   if usable(sent, received) { received.time_sum - sent.time_sum } else { 0 }
 }
 
+// How many strays or duplicates a bucket shows.
+pub spec fn strays_in(sent: Bucket, received: Bucket) -> Int {
+  if received.count > sent.count { return received.count - sent.count }
+  if received.count == sent.count and received.check != sent.check { 1 } else { 0 }
+}
+
+pub spec fn strays_in_bank(sent: [Bucket], received: [Bucket]) -> Int {
+  range_list(0, min(sent.size, received.size)).sum(c => strays_in(sent[c], received[c]))
+}
+
 pub spec fn count_in(bank: [Bucket]) -> Int { bank.sum(bucket => bucket.count) }
 
 pub spec fn is_delay(delay: Delay?, total: Int, packets: Int) -> Bool {

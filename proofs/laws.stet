@@ -73,6 +73,21 @@ proof fn empty_column_adds_nothing(
   if bank < sent.size { empty_column_adds_nothing(sent, received, column, bank + 1) }
 }
 
+// Each spoiled bucket among the first `end` adds to the loss or to the strays. A stray counts twice
+// here, since it also takes one from the loss.
+proof fn spoiled_needs_loss_or_strays(sent: [Bucket], received: [Bucket], end: Int) {
+  require 0 <= end <= sent.size, sent.size == received.size
+  decreases end
+
+  spec columns = range_list(0, end)
+  claim columns.count(c => disagree(sent[c], received[c]))
+    <= count_in(sent[..end])
+      - count_in(received[..end])
+      + 2 * columns.sum(c => strays_in(sent[c], received[c]))
+
+  if end > 0 { spoiled_needs_loss_or_strays(sent, received, end - 1) }
+}
+
 // Every packet is in just one of the full bank's buckets.
 proof fn columns_cover_all(layout: Layout, packets: [Packet]) {
   spec columns = range_list(0, layout.buckets)
