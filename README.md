@@ -47,6 +47,10 @@ average delay 62.5, from 2 packets
 
 A report has `sent`, `received`, `lost()` and `loss_rate()`. Its `delay` has the exact `total` for the `packets` that support it, and their `average()`. That uses the densest usable bucket of each column, and is none if no bucket is usable. `banks` shows what each bank found alone, and `banks[0]` is the full one.
 
+Its `min_strays` says how many *strays* arrived at least. Those are duplicates, and packets that weren't sent in this interval. Each of the full bank's buckets adds what it received beyond what was sent, or 1 if its counts agree but its check values don't.
+
+- **Strays can bias the delay.** A packet that's slow enough to arrive an interval late drops out of the average, which then reads too low. If as many come in as go out, the loss is 0, so look at `min_strays` too.
+- **Loss can hide strays.** A bucket that lost more packets than it gained shows none, so 0 doesn't mean that there were none unless the loss is 0 too.
 - **Times** can be in any unit, and delays come back in that unit. The clocks have to be synchronized, since any offset counts as delay. They mustn't wrap around, so extend a 32-bit hardware timestamp first.
 - **Ids** have to be the same at both ends, and unique within an interval and its neighbors. Use a sequence number that runs on from one interval to the next, or a 64-bit hash of the bytes that the cable doesn't change, if those never repeat. If ids restart, a late packet can pass for the next interval's packet with the same id, and the delay is then wrong with no warning.
 - **Intervals** have to cover the same packets at both ends, so end one by a marker or a sequence number and not by the clock. If a marker can be lost, close with `close_at_marker`, as "Lost markers" shows. A packet in the wrong interval spoils buckets, and shifts the loss by one, unless both ends merge the two intervals. The loss is sent minus received, so duplicates can hide it or make it negative.
@@ -178,6 +182,8 @@ These hold for every layout and any packets, within the limits under "Where the 
 - The combined delay counts each packet that's in a usable bucket exactly once, and no others. So the support is never more than was sent or received.
 - If packets are only lost, no lost packet supports the estimate, and every bucket that has packets and lost none is usable.
 - If a bucket's only fault is that one stray or duplicate took the place of one lost packet with a different id, its check values disagree.
+- `min_strays` is what the full bank's buckets show, and is never more than the true number. So it's 0 if packets were only lost or reordered.
+- If a report has no loss and no strays, none of the full bank's buckets is spoiled, and every packet supports the estimate.
 - There's no estimate exactly when no bucket is usable, and each bank's counts of usable and spoiled buckets are right.
 - `sent` and `received` are the numbers of packets recorded, and `lost()` is their difference, however many buckets are spoiled.
 - `average()` is the total divided by the support, and `loss_rate()` is the loss divided by what was sent, both in floating point.

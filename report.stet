@@ -3,8 +3,8 @@
 import ./bucket { Bucket }
 import ./rules {
   are_sound, is_bounded, column_delay, column_support, count_in, counts_buckets, delay_in, disagree,
-  has_no_usable_bucket, have_same_shape, is_bank_delay, is_combined_delay, strays_in_bank,
-  support_in, usable, usable_at,
+  has_no_usable_bucket, have_same_shape, is_bank_delay, is_combined_delay, strays_in,
+  strays_in_bank, support_in, usable, usable_at,
 }
 import ./summary { Summary, summary_is_sound }
 
@@ -116,8 +116,9 @@ pub fn compare(sent: Summary, received: Summary) -> Report fails Mismatch {
     bank_report(sent.layout.one_in[bank], sent.banks[bank], received.banks[bank])
   })
 
+  min_strays = count_strays(sent.banks[0], received.banks[0])
   delay = combined_delay(sent.banks, received.banks)
-  Report { sent: sent.packets(), received: received.packets(), min_strays: 0, delay, banks }
+  Report { sent: sent.packets(), received: received.packets(), min_strays, delay, banks }
 }
 
 fn agree(sent: Bucket, received: Bucket) -> Bool {
@@ -151,6 +152,29 @@ fn bank_report(one_in: Int, sent: [Bucket], received: [Bucket]) -> BankReport {
   }
 
   BankReport { one_in, usable_buckets, spoiled_buckets, delay: delay_if_supported(total, packets) }
+}
+
+// A bucket's extra packets are all strays. If it has the right count and the wrong check value, at
+// least one has taken a lost packet's place. One that's short may only have lost some.
+fn count_strays(sent: [Bucket], received: [Bucket]) -> Int {
+  proved require sent.size == received.size, is_bounded(received)
+  claim never panics
+  claim result == strays_in_bank(sent, received)
+
+  var strays = 0
+  for column, bucket in sent {
+    invariant strays == range_list(0, column).sum(c => strays_in(sent[c], received[c]))
+    invariant 0 <= strays <= count_in(received[..column]) + column
+
+    extra = received[column].count - bucket.count
+    if extra > 0 {
+      strays += extra
+    } else if extra == 0 and not agree(bucket, received[column]) {
+      strays += 1
+    }
+  }
+
+  strays
 }
 
 // The buckets in a column hold smaller and smaller parts of the same packets. So the first usable

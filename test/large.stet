@@ -35,6 +35,8 @@ fn check_cables(layout: Layout) {
   if lossy.lost() != packet_count / 10 or delay.total != 1500 * delay.packets {
     panic("a lossy cable was measured wrongly")
   }
+
+  if clean.min_strays != 0 or lossy.min_strays != 0 { panic("loss or reordering read as strays") }
 }
 
 fn main() {
