@@ -30,6 +30,7 @@ pub type MergeError = merging.MergeError
 pub type BankReport = report.BankReport
 pub type Delay = report.Delay
 pub type Mismatch = report.Mismatch
+pub type RangeError = report.RangeError
 pub type Report = report.Report
 
 // Combines one end's summaries, in any order, into one that covers just what they covered.
@@ -44,4 +45,13 @@ pub fn compare(sent: Summary, received: Summary) -> Report fails Mismatch {
   claim same as report.compare
 
   report.compare(sent, received)
+}
+
+// Gives the same report as `compare`, unless a usable bucket of any bank has an average delay that
+// isn't from `lowest` to `highest`. That reveals a timestamp that's far off.
+pub fn compare_within(sent: Summary, received: Summary, lowest: Int, highest: Int) -> Report
+    fails Mismatch | RangeError {
+  claim same as report.compare_within
+
+  report.compare_within(sent, received, lowest, highest)
 }

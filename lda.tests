@@ -1,4 +1,4 @@
-// Measurements with several queues and intervals, through the package's own calls.
+// Measurements through the package's own calls.
 
 import codec
 import ./model { SmallLayout, plain_report }
@@ -147,6 +147,28 @@ test "the first reason is given, even if it's in the last interval" {
   expect merge(faults + [other_layout]) fails :different_layouts
   for order in every_order(faults) { expect merge(order) fails :different_queue_counts }
   expect merge(faults[..4]) fails :overlap
+}
+
+// Returns a summary of the ids 0 to 999,999, each at the time that `stamp` gives it.
+fn million_packets(stamp: fn(Int) -> Int) -> Summary {
+  queue(0, 1, List.filled_by(1_000_000, id => packet(u64(id), stamp(id))))
+}
+
+test "a range reveals one missing timestamp in a million" {
+  sent = million_packets(id => 10_000_000_000 + 1000 * id)
+  received = million_packets(id => 10_000_050_000 + 1000 * id)
+  expect compare_within(sent, received, 0, 1_000_000).delay
+    == Delay { total: 50_000_000_000, packets: 1_000_000 }
+
+  misstamped = million_packets(id => if id == 500_000 { 0 } else { 10_000_000_000 + 1000 * id })
+  expect compare(misstamped, received).delay == Delay { total: 60_500_000_000, packets: 1_000_000 }
+  expect compare_within(misstamped, received, 0, 1_000_000) fails :implausible_delay
+}
+
+test "a range reveals clocks that wrapped" {
+  sent = million_packets(id => (4_000_000_000 + 1000 * id) % (1 << 32))
+  received = million_packets(id => (4_000_050_000 + 1000 * id) % (1 << 32))
+  expect compare_within(sent, received, 0, 1_000_000) fails :implausible_delay
 }
 
 // Returns an end's summaries of 3,000 packets. A marker follows each thousand, unless it's `lost`.

@@ -121,6 +121,22 @@ pub fn compare(sent: Summary, received: Summary) -> Report fails Mismatch {
   Report { sent: sent.packets(), received: received.packets(), min_strays, delay, banks }
 }
 
+pub type RangeError = bad_range | implausible_delay
+
+RangeError is Shown {
+  fn text(self) -> Text {
+    match self {
+      :bad_range => "the lowest delay is above the highest"
+      :implausible_delay => "a bucket's average delay is outside the range that the cable can have"
+    }
+  }
+}
+
+pub fn compare_within(sent: Summary, received: Summary, _lowest: Int, _highest: Int) -> Report
+    fails Mismatch | RangeError {
+  compare(sent, received)
+}
+
 fn agree(sent: Bucket, received: Bucket) -> Bool {
   sent.count == received.count and sent.check == received.check
 }

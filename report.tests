@@ -231,3 +231,43 @@ test "an incomplete summary is refused after the other checks, and the sender's 
   expect compare(part, with_coverage(whole, covering(0, 1))) fails :different_intervals
   expect compare(part, summary_of(Layout.new(seed: 6), [])) fails :different_layouts
 }
+
+test "both of a range's limits are allowed, and nothing is rounded" {
+  layout = Layout.new(1, [1], seed: 5)
+  sent = summary_of(layout, packets_at(1000, [1]) + packets_at(1010, [2]))
+  received = summary_of(layout, packets_at(1050, [1]) + packets_at(1061, [2]))
+  exact = Delay { total: 101, packets: 2 }
+  expect compare_within(sent, received, 50, 51).delay == exact
+  expect compare_within(sent, received, Int.min_value(), Int.max_value()).delay == exact
+  expect compare_within(sent, received, 50, 50) fails :implausible_delay
+  expect compare_within(sent, received, 51, 60) fails :implausible_delay
+  expect compare_within(sent, received, 51, 50) fails :bad_range
+
+  later = with_coverage(received, covering(1, 1))
+  expect compare_within(sent, later, 51, each(50, 60)) fails :different_intervals
+}
+
+test "the most extreme delays are outside even the widest range" {
+  layout = Layout.new(1, [1], seed: 5)
+  early = summary_of(layout, packets_at(Int.min_value(), [1]))
+  late = summary_of(layout, packets_at(Int.max_value(), [1]))
+  expect compare_within(early, late, Int.min_value(), Int.max_value()) fails :implausible_delay
+  expect compare_within(late, early, Int.min_value(), Int.max_value()) fails :implausible_delay
+}
+
+// The second bank samples the id 3, but not the id 1.
+test "a range applies to the usable buckets of every bank, and to no others" {
+  layout = Layout.new(1, [1, 2], seed: 5)
+  sent = summary_of(layout, packets_at(1000, [1]) + packets_at(1010, [3]))
+  both = summary_of(layout, packets_at(1040, [1]) + packets_at(1070, [3]))
+  expect compare_within(sent, both, 40, 60).delay == Delay { total: 100, packets: 2 }
+  expect compare_within(sent, both, 40, 55) fails :implausible_delay
+
+  sampled = compare_within(sent, summary_of(layout, packets_at(1070, [3])), 60, 60)
+  expect sampled.lost() == 1 and sampled.delay == Delay { total: 60, packets: 1 }
+
+  unsampled = summary_of(layout, packets_at(1040, [1]))
+  report = compare_within(sent, unsampled, 60, 60)
+  expect report.lost() == 1 and report.delay is none
+  expect compare_within(sent, unsampled, 60, 59) fails :bad_range
+}
