@@ -124,6 +124,20 @@ fn plain_delay(ids: Set<u64>, sent: [Packet], received: [Packet]) -> Delay? {
   Delay { total, packets: sent.count(packet => ids.has(packet.id)) }
 }
 
+// Returns the delay of each bucket that has the same packets at both ends, in every bank.
+pub fn plain_bucket_delays(layout: Layout, sent: [Packet], received: [Packet]) -> List<Delay> {
+  var delays = List<Delay>()
+  for bank in 0..layout.bank_count() {
+    for column in 0..layout.buckets {
+      ids = ids_in(layout, bank, column, sent)
+      if ids != ids_in(layout, bank, column, received) { continue }
+      if plain_delay(Set.of(ids), sent, received) is some(delay) { delays.push(delay) }
+    }
+  }
+
+  delays
+}
+
 // Follows the rules for a merge one by one, looking at every pair of parts and every interval.
 pub fn plain_merge(parts: [Coverage]) -> Coverage fails MergeError {
   if parts.is_empty() { fail :nothing_to_merge }

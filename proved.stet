@@ -16,10 +16,10 @@ import ./placement {
   belongs_in, column_for, hash_for, holds, is_sampled, packets_in, summarizes, total_check,
   total_time,
 }
-import ./report { Delay, Report, compare }
+import ./report { Delay, Report, compare, compare_within }
 import ./rules {
-  are_sound, column_delay, column_support, count_in, delay_in, disagree, has_right_checksum,
-  is_bank_delay, is_delay, strays_in, support_in, usable_at,
+  are_sound, averages_within, column_delay, column_support, count_in, delay_in, disagree,
+  has_right_checksum, is_bank_delay, is_delay, is_plausible, strays_in, support_in, usable_at,
 }
 import ./station { Packet, Station, samples_are_nested }
 import ./summary { Summary, summary_is_sound }
@@ -304,6 +304,30 @@ pub proof fn strays_are_never_overcounted(
 
     columns_cover_all(layout, strays)
     sum_le(columns, c => strays_in(here[c], there[c]), c => packets_in(layout, 0, c, strays).size)
+  }
+}
+
+spec fn is_in_range(delay: Delay?, lowest: Int, highest: Int) -> Bool {
+  if delay is some(found) { averages_within(found.total, found.packets, lowest, highest) }
+}
+
+// A report that passed a range never shows an average that the cable can't have.
+pub proof fn no_average_is_out_of_range(
+  sent: Summary,
+  received: Summary,
+  lowest: Int,
+  highest: Int,
+) {
+  claim if compare_within(sent, received, lowest, highest) returns report {
+    is_in_range(report.delay, lowest, highest)
+      and every bank in report.banks { is_in_range(bank.delay, lowest, highest) }
+  }
+
+  if compare_within(sent, received, lowest, highest) returns report {
+    columns_are_in_range(sent.banks, received.banks, sent.layout.buckets, lowest, highest)
+    prove every b in 0..sent.banks.size { is_in_range(report.banks[b].delay, lowest, highest) } by {
+      buckets_are_in_range(sent.banks[b], received.banks[b], sent.layout.buckets, lowest, highest)
+    }
   }
 }
 

@@ -3,7 +3,7 @@
 import ./bucket { Bucket }
 import ./rules {
   are_sound, is_bounded, column_delay, column_support, count_in, counts_buckets, delay_in, disagree,
-  has_no_usable_bucket, have_same_shape, is_bank_delay, is_combined_delay, strays_in,
+  has_no_usable_bucket, have_same_shape, is_bank_delay, is_combined_delay, is_plausible, strays_in,
   strays_in_bank, support_in, usable, usable_at,
 }
 import ./summary { Summary, summary_is_sound }
@@ -132,8 +132,23 @@ RangeError is Shown {
   }
 }
 
-pub fn compare_within(sent: Summary, received: Summary, _lowest: Int, _highest: Int) -> Report
+pub fn compare_within(sent: Summary, received: Summary, lowest: Int, highest: Int) -> Report
     fails Mismatch | RangeError {
+  claim never panics
+  claim if compare(sent, received) returns report {
+    if lowest > highest {
+      fails :bad_range
+    } else if not is_plausible(sent.banks, received.banks, lowest, highest) {
+      fails :implausible_delay
+    } else {
+      succeeds and result == report
+    }
+  }
+
+  claim if compare(sent, received) fails Mismatch(reason) {
+    fails Mismatch(same) and same == reason
+  }
+
   compare(sent, received)
 }
 

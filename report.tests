@@ -1,6 +1,8 @@
 import random
 import ./layout { Layout }
-import ./model { SmallLayout, covering, plain_report, summary_of, with_coverage }
+import ./model {
+  SmallLayout, covering, plain_bucket_delays, plain_report, summary_of, with_coverage,
+}
 import ./station { Packet, Station }
 
 fn measure(layout: Layout, sent: [Packet], received: [Packet]) -> Report {
@@ -270,4 +272,27 @@ test "a range applies to the usable buckets of every bank, and to no others" {
   report = compare_within(sent, unsampled, 60, 60)
   expect report.lost() == 1 and report.delay is none
   expect compare_within(sent, unsampled, 60, 59) fails :bad_range
+}
+
+// Each packet has a delay, or none if it's lost.
+test "the tightest range around the buckets' averages passes, and any tighter one is refused" (
+  small: SmallLayout,
+  delays: List<i32?>,
+) {
+  layout = small.layout()
+  departures = packets_at(0, first_ids(delays.size))
+  var arrivals = List<Packet>()
+  for id, delay in delays {
+    if delay is some(time) { arrivals.push(Packet { id: u64(id), time }) }
+  }
+
+  buckets = plain_bucket_delays(layout, departures, arrivals)
+  lowest = buckets.map(delay => Int(delay.total).floor_div(delay.packets)).min() else return
+  highest = buckets.map(delay => Int(delay.total).ceil_div(delay.packets)).max() else return
+
+  sent = summary_of(layout, departures)
+  received = summary_of(layout, arrivals)
+  expect compare_within(sent, received, lowest, highest) == compare(sent, received)
+  expect compare_within(sent, received, lowest + 1, Int.max_value()) fails :implausible_delay
+  expect compare_within(sent, received, Int.min_value(), highest - 1) fails :implausible_delay
 }

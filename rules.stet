@@ -131,6 +131,28 @@ pub spec fn is_combined_delay(
   )
 }
 
+// The exact average is from `lowest` to `highest`.
+pub spec fn averages_within(total: Int, packets: Int, lowest: Int, highest: Int) -> Bool {
+  lowest * packets <= total <= highest * packets
+}
+
+// Every usable bucket has an average delay from `lowest` to `highest`.
+pub spec fn is_plausible(
+  sent: [List<Bucket>],
+  received: [List<Bucket>],
+  lowest: Int,
+  highest: Int,
+) -> Bool {
+  every bank in 0..sent.size {
+    every column in 0..sent[bank].size {
+      if usable_at(sent, received, bank, column) {
+        total = received[bank][column].time_sum - sent[bank][column].time_sum
+        averages_within(total, sent[bank][column].count, lowest, highest)
+      }
+    }
+  }
+}
+
 // A bank like this can't overflow a report's totals.
 pub spec fn is_bounded(bank: [Bucket]) -> Bool {
   count_in(bank) <= 1 << 56 and has_bounded_times(bank)

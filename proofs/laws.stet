@@ -88,6 +88,75 @@ proof fn spoiled_needs_loss_or_strays(sent: [Bucket], received: [Bucket], end: I
   if end > 0 { spoiled_needs_loss_or_strays(sent, received, end - 1) }
 }
 
+proof fn column_is_in_range(
+  sent: [List<Bucket>],
+  received: [List<Bucket>],
+  column: Int,
+  bank: Int,
+  lowest: Int,
+  highest: Int,
+) {
+  require is_plausible(sent, received, lowest, highest)
+  decreases sent.size - bank
+
+  spec total = column_delay(sent, received, column, bank)
+  claim averages_within(total, column_support(sent, received, column, bank), lowest, highest)
+
+  if bank < sent.size {
+    column_is_in_range(sent, received, column, bank + 1, lowest, highest)
+  }
+}
+
+// The first `end` columns have a combined average that's in range.
+proof fn columns_are_in_range(
+  sent: [List<Bucket>],
+  received: [List<Bucket>],
+  end: Int,
+  lowest: Int,
+  highest: Int,
+) {
+  require is_plausible(sent, received, lowest, highest), end >= 0
+  decreases end
+
+  spec total = range_list(0, end).sum(c => column_delay(sent, received, c, 0))
+  spec packets = range_list(0, end).sum(c => column_support(sent, received, c, 0))
+  claim averages_within(total, packets, lowest, highest)
+
+  if end > 0 {
+    columns_are_in_range(sent, received, end - 1, lowest, highest)
+    column_is_in_range(sent, received, end - 1, 0, lowest, highest)
+  }
+}
+
+// So do a bank's first `end` buckets.
+proof fn buckets_are_in_range(
+  sent: [Bucket],
+  received: [Bucket],
+  end: Int,
+  lowest: Int,
+  highest: Int,
+) {
+  require 0 <= end <= sent.size, sent.size == received.size
+  require every c in 0..sent.size {
+    averages_within(
+      delay_in(sent[c], received[c]),
+      support_in(sent[c], received[c]),
+      lowest,
+      highest,
+    )
+  }
+
+  decreases end
+
+  spec total = range_list(0, end).sum(c => delay_in(sent[c], received[c]))
+  spec packets = range_list(0, end).sum(c => support_in(sent[c], received[c]))
+  claim averages_within(total, packets, lowest, highest)
+
+  if end > 0 {
+    buckets_are_in_range(sent, received, end - 1, lowest, highest)
+  }
+}
+
 // Every packet is in just one of the full bank's buckets.
 proof fn columns_cover_all(layout: Layout, packets: [Packet]) {
   spec columns = range_list(0, layout.buckets)
