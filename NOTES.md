@@ -17,6 +17,7 @@
 11. Closing with a marker's number gives exactly the summary of closing each of those intervals in turn and merging the results.
 12. After lost markers, the next marker that arrives puts the receiver back in step with the sender.
 13. The count of strays is never more than the true number, so it's 0 if packets were only lost or reordered.
+14. A range of delays never changes a report. The comparison gives the same one as without it, or a refusal.
 
 ## Other rules
 - A bucket that's empty at both ends agrees, but isn't usable, since it has no packet to measure.

@@ -44,6 +44,7 @@ average delay 62.5, from 2 packets
 | `close_at_marker(marker)` | Returns one summary of the intervals from the station's to `marker - 1`, and goes on, empty, with the interval `marker`. If that isn't after the station's, it fails with `stale_marker`, and changes nothing. |
 | `merge(summaries)` | Combines one end's summaries of different queues and intervals, in any order. |
 | `compare(sent, received)` | Returns a report. It fails if the layouts differ, the first or last intervals differ, or the sender's or the receiver's summary is incomplete, in that order. |
+| `compare_within(sent, received, lowest, highest)` | Returns the same report, if it fits the lowest and highest delay that the cable can have. After `compare`'s reasons, it fails with `bad_range` if `lowest` is above `highest`, and then with `implausible_delay` if any usable bucket of any bank has an average outside them. Both limits are allowed, and nothing is rounded. |
 
 A report has `sent`, `received`, `lost()` and `loss_rate()`. Its `delay` has the exact `total` for the `packets` that support it, and their `average()`. That uses the densest usable bucket of each column, and is none if no bucket is usable. `banks` shows what each bank found alone, and `banks[0]` is the full one.
 
@@ -52,6 +53,7 @@ Its `min_strays` says how many *strays* arrived at least. Those are duplicates, 
 - **Strays can bias the delay.** A packet that's slow enough to arrive an interval late drops out of the average, which then reads too low. If as many come in as go out, the loss is 0, so look at `min_strays` too.
 - **Loss can hide strays.** A bucket that lost more packets than it gained shows none, so 0 doesn't mean that there were none unless the loss is 0 too.
 - **Times** can be in any unit, and delays come back in that unit. The clocks have to be synchronized, since any offset counts as delay. They mustn't wrap around, so extend a 32-bit hardware timestamp first.
+- **One bad timestamp** can spoil an average that has full support and no loss, so give `compare_within` a range if you know one. A small error, or a steady clock offset, can still pass, as long as each bucket's average stays in the range.
 - **Ids** have to be the same at both ends, and unique within an interval and its neighbors. Use a sequence number that runs on from one interval to the next, or a 64-bit hash of the bytes that the cable doesn't change, if those never repeat. If ids restart, a late packet can pass for the next interval's packet with the same id, and the delay is then wrong with no warning.
 - **Intervals** have to cover the same packets at both ends, so end one by a marker or a sequence number and not by the clock. If a marker can be lost, close with `close_at_marker`, as "Lost markers" shows. A packet in the wrong interval spoils buckets, and shifts the loss by one, unless both ends merge the two intervals. The loss is sent minus received, so duplicates can hide it or make it negative.
 - **The seed** can be any number, but avoid 0. Under it every bank samples the id 0, so under loss that one packet can skew the estimate, and the check value is weaker against duplicates. If the other end runs a version whose default seed is 0, pass the same seed at both ends, or `compare` refuses their summaries.
@@ -188,13 +190,15 @@ These hold for every layout and any packets, within the limits under "Where the 
 - `sent` and `received` are the numbers of packets recorded, and `lost()` is their difference, however many buckets are spoiled.
 - `average()` is the total divided by the support, and `loss_rate()` is the loss divided by what was sent, both in floating point.
 - `compare` refuses exactly the summaries whose layouts, first intervals or last intervals differ, or that are incomplete, and gives the first reason that applies.
+- `compare_within` gives `compare`'s refusal if there is one. Otherwise it refuses exactly a bad range, and then a usable bucket whose average is outside the range, or else gives `compare`'s report unchanged.
+- In a report that passed a range, the exact average of the combined delay, and of each bank's, is in that range.
 
 **Sending**
 - A summary decodes as it was encoded, with its coverage.
 - A complete summary of one interval is written in the first version's format, and this version's copy of that format's reader refuses any other.
 - Input of any size is refused if its checksum is wrong, and changing any one byte of an encoded summary makes it wrong.
 - Neither a station nor a merge ever makes banks that `decode` would refuse as contradicting each other.
-- No input can make `decode` or `compare` panic or overflow, short of running out of memory.
+- No input can make `decode`, `compare` or `compare_within` panic or overflow, short of running out of memory.
 
 ## Where the proofs stop
 - The proofs use the package's own hash to say where a packet belongs. All that's proved of the hash is that different ids add different amounts to a check value.

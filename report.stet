@@ -149,7 +149,39 @@ pub fn compare_within(sent: Summary, received: Summary, lowest: Int, highest: In
     fails Mismatch(same) and same == reason
   }
 
-  compare(sent, received)
+  report = compare(sent, received)
+  if lowest > highest { fail :bad_range }
+  proof summary_is_sound(sent)
+  proof summary_is_sound(received)
+  if not averages_are_within(sent.banks, received.banks, lowest, highest) {
+    fail :implausible_delay
+  }
+
+  report
+}
+
+// This looks at buckets that the combined delay passes over too, since a sparse one has fewer
+// packets to hide a bad timestamp among. It multiplies the limits so that nothing is rounded.
+fn averages_are_within(
+  sent: [List<Bucket>],
+  received: [List<Bucket>],
+  lowest: Int,
+  highest: Int,
+) -> Bool {
+  proved require have_same_shape(sent, received), are_sound(sent), are_sound(received)
+  claim never panics
+  claim result == is_plausible(sent, received, lowest, highest)
+
+  for bank, buckets in sent {
+    for column, bucket in buckets {
+      if not is_usable(bucket, received[bank][column]) { continue }
+      total = received[bank][column].time_sum - bucket.time_sum
+      packets = i128(bucket.count)
+      if not (packets * lowest <= total <= packets * highest) { return false }
+    }
+  }
+
+  true
 }
 
 fn agree(sent: Bucket, received: Bucket) -> Bool {

@@ -20,7 +20,11 @@ fn measure(layout: Layout, lost_per_batch: Size) -> Report {
     }
   }
 
-  lda.compare(Summary.decode(sender.summary().encode()), receiver.summary())
+  sent = Summary.decode(sender.summary().encode())
+  received = receiver.summary()
+  report = lda.compare(sent, received)
+  if lda.compare_within(sent, received, 1500, 1500) != report { panic("a range changed a report") }
+  report
 }
 
 fn check_cables(layout: Layout) {
