@@ -241,11 +241,17 @@ pub fn Station.close_interval(edit self) -> Summary fails CloseError {
   closed
 }
 
-// The marker's number isn't after the station's interval, as when a marker is repeated or late.
-pub type MarkerError = stale_marker
+// A stale marker has the station's own interval, as when it's repeated. An earlier one has a lower
+// number, so either it's late or the station is ahead of the sender.
+pub type MarkerError = stale_marker | earlier_marker
 
 MarkerError is Shown {
-  fn text(self) -> Text { "the marker's number isn't after the station's interval" }
+  fn text(self) -> Text {
+    match self {
+      :stale_marker => "the marker's number isn't after the station's interval"
+      :earlier_marker => "the marker's number is before the station's interval"
+    }
+  }
 }
 
 // Returns one summary of the intervals from the station's to the one before `marker`, and goes on

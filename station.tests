@@ -178,20 +178,36 @@ test "a marker can take a queue from the first interval to the largest" {
 }
 
 test "a stale marker is refused, and the station keeps its packets" {
+  var station = Station.new(Layout.new(), interval: each(0, 7, u64.max_value()))
+  station.record(Packet { id: 1, time: 1000 })
+  before = station.summary()
+  expect station.close_at_marker(station.interval) fails :stale_marker
+  expect station.summary() == before and before.packets() == 1
+}
+
+test "an earlier marker is refused for its own reason, and the station keeps its packets" {
   (interval, marker) = each(
-    (u64(7), u64(7)),
     (u64(7), u64(6)),
     (u64(7), u64(0)),
-    (u64(0), u64(0)),
-    (u64.max_value(), u64.max_value()),
+    (u64.max_value(), u64.max_value() - 1),
     (u64.max_value(), u64(0)),
   )
 
   var station = Station.new(Layout.new(), interval)
   station.record(Packet { id: 1, time: 1000 })
   before = station.summary()
-  expect station.close_at_marker(marker) fails :stale_marker
+  expect station.close_at_marker(marker) fails :earlier_marker
   expect station.summary() == before and before.packets() == 1
+}
+
+test "a station that's ahead tells earlier markers from a repeat, and then closes as usual" {
+  var station = Station.new(Layout.new(), interval: 12)
+  station.record(Packet { id: 1, time: 1000 })
+  before = station.summary()
+  expect station.close_at_marker(12) fails :stale_marker
+  expect station.close_at_marker(11) fails :earlier_marker
+  expect station.close_at_marker(0) fails :earlier_marker
+  expect station.close_at_marker(13) == before and before.interval == 12 and before.packets() == 1
 }
 
 test "closing at a marker is the same as closing each interval and merging" (
