@@ -240,6 +240,7 @@ type CableEvent =
   | marker_arrives
   | marker_is_lost
   | marker_is_stale
+  | marker_is_earlier
 
 test "each run is measured like its own packets, whatever happens to the markers" (
   small: SmallLayout,
@@ -259,8 +260,9 @@ test "each run is measured like its own packets, whatever happens to the markers
         }
       }
       :marker_is_lost => unreported.push(sender.close_interval())
-      :marker_is_stale =>
-        expect receiver.close_at_marker(receiver.interval - u64(n % 3)) fails :stale_marker
+      :marker_is_stale => expect receiver.close_at_marker(receiver.interval) fails :stale_marker
+      :marker_is_earlier =>
+        expect receiver.close_at_marker(receiver.interval - u64(1 + n % 7)) fails :earlier_marker
       :marker_arrives => {
         unreported.push(sender.close_interval())
         received = Summary.decode(receiver.close_at_marker(sender.interval).encode())

@@ -259,7 +259,14 @@ MarkerError is Shown {
 // would cover an interval twice.
 pub fn Station.close_at_marker(edit self, marker: u64) -> Summary fails MarkerError {
   claim never panics except [Bucket.absorb, Summary.new]
-  claim fails == (marker <= old @interval)
+  claim if marker < old @interval {
+    fails :earlier_marker
+  } else if marker == old @interval {
+    fails :stale_marker
+  } else {
+    succeeds
+  }
+
   claim if fails { identical(self, old self) }
   claim if succeeds {
     result.layout == @layout and summarizes(result, old @recorded)
