@@ -1,7 +1,7 @@
 # Notes
 
 ## Open questions about the spec
-- **What should a marker do if its number isn't after the station's interval?** The ticket doesn't say, and a cable can repeat a marker or deliver one late. For now, closing is refused as `stale_marker` and changes nothing, since going back would cover an interval twice (rule 8). So a station that gets ahead of the sender, because a marker's number was damaged or the sender began counting again, refuses markers until the sender passes it or it's replaced.
+None.
 
 ## Rules that must always hold
 1. A bucket whose counts or check values disagree never contributes to the delay.
@@ -18,6 +18,7 @@
 12. After lost markers, the next marker that arrives puts the receiver back in step with the sender.
 13. The count of strays is never more than the true number, so it's 0 if packets were only lost or reordered.
 14. A range of delays never changes a report. The comparison gives the same one as without it, or a refusal.
+15. A refused marker changes nothing, and a station never goes back.
 
 ## Other rules
 - A bucket that's empty at both ends agrees, but isn't usable, since it has no packet to measure.

@@ -41,7 +41,7 @@ average delay 62.5, from 2 packets
 | `record(packet)`, `record_all(packets)` | Records one packet, or a batch more quickly. |
 | `summary()` | Returns the banks, which `encode()` and `Summary.decode(bytes)` carry to the other end. |
 | `close_interval()` | Returns the summary, and goes on, empty, with the next interval. In interval 2^64 - 1 it fails, and changes nothing. |
-| `close_at_marker(marker)` | Returns one summary of the intervals from the station's to `marker - 1`, and goes on, empty, with the interval `marker`. If that isn't after the station's, it fails with `stale_marker`, and changes nothing. |
+| `close_at_marker(marker)` | Returns one summary of the intervals from the station's to `marker - 1`, and goes on, empty, with the interval `marker`. It fails with `stale_marker` if that's the station's own interval, or `earlier_marker` if it's lower, and then changes nothing. |
 | `merge(summaries)` | Combines one end's summaries of different queues and intervals, in any order. |
 | `compare(sent, received)` | Returns a report. It fails if the layouts differ, the first or last intervals differ, or the sender's or the receiver's summary is incomplete, in that order. |
 | `compare_within(sent, received, lowest, highest)` | Returns the same report, if it fits the lowest and highest delay that the cable can have. After `compare`'s reasons, it fails with `bad_range` if `lowest` is above `highest`, and then with `implausible_delay` if any usable bucket of any bank has an average outside them. Both limits are allowed, and nothing is rounded. |
@@ -155,8 +155,9 @@ average delay 60, from 2 packets
 - **A run can't be split,** since it doesn't say which interval a packet was in. Keep the sender's summaries until the receiver's run arrives. If queues missed different markers, merge from one marker that they all got to another.
 - **A run is like a merged one,** so its ids have to be unique throughout, its losses add up, and the first version refuses its bytes.
 - **An outage can be any length.** Closing takes the same time and memory, however many markers were lost.
-- **A repeated or late marker** fails with `stale_marker`. Catch that and go on recording, since nothing has changed.
-- **A marker's number is taken on trust,** so check that it wasn't damaged. A station never goes back. If it gets ahead of the sender, or the sender begins counting again, it refuses markers until the sender passes it, so replace it with a new station.
+- **A repeated marker** has the station's own interval, and fails with `stale_marker`. Catch that and go on recording, since nothing has changed.
+- **A lower marker** fails with `earlier_marker`, and a station never goes back. Drop the station and its last summary, and start a new one at the next marker.
+- **A marker's number is taken on trust,** so check that it wasn't damaged.
 
 ## What's proved
 These hold for every layout and any packets, within the limits under "Where the proofs stop". A bucket is *usable* if it has packets, and its count and check value agree at both ends. The *combined delay* is the report's `delay`, and its *support* is the number of packets behind it. The laws are in proved.stet and on the functions themselves, in terms that rules.stet, merge_rules.stet and placement.stet define.
@@ -167,7 +168,7 @@ These hold for every layout and any packets, within the limits under "Where the 
 - `summary` never indexes outside its tables, and covers just its station's queue and interval.
 - `Station.for_queue` accepts exactly the queues from 0 to n - 1 of n, for n up to 4,096.
 - `close_interval` returns a summary of every packet that was recorded, and leaves the station with none, in the next interval, with the same layout and queue. It fails just in the largest interval, and then changes nothing.
-- `close_at_marker` returns a summary of every packet that was recorded, which covers its queue from the station's interval to the one before the marker's. It leaves the station with none, in the marker's interval, with the same layout and queue. It fails just if the marker isn't after the station's interval, and then changes nothing.
+- `close_at_marker` returns a summary of every packet that was recorded, which covers its queue from the station's interval to the one before the marker's. It leaves the station with none, in the marker's interval, with the same layout and queue. It fails just if the marker is the station's interval (`stale_marker`) or lower (`earlier_marker`), and then changes nothing.
 - Closing at a marker gives the same summary as closing each of those intervals in turn and merging the results, however the packets were spread among them.
 - Lost markers never leave the receiver behind. If both ends start in the same interval, each marker that arrives in order and undamaged is accepted, and puts the receiver in the sender's interval. Its summary has the interval numbers that the sender used since the previous marker that arrived.
 

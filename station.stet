@@ -255,7 +255,7 @@ MarkerError is Shown {
 }
 
 // Returns one summary of the intervals from the station's to the one before `marker`, and goes on
-// to the interval `marker` with empty tables. A stale marker changes nothing, since going back
+// to the interval `marker` with empty tables. A refused marker changes nothing, since going back
 // would cover an interval twice.
 pub fn Station.close_at_marker(edit self, marker: u64) -> Summary fails MarkerError {
   claim never panics except [Bucket.absorb, Summary.new]
@@ -282,7 +282,8 @@ pub fn Station.close_at_marker(edit self, marker: u64) -> Summary fails MarkerEr
   claim if succeeds { @recorded.is_empty() and @interval == marker }
   claim @layout == old @layout and @queue == old @queue and @queue_count == old @queue_count
 
-  if marker <= @interval { fail :stale_marker }
+  if marker < @interval { fail :earlier_marker }
+  if marker == @interval { fail :stale_marker }
   closed = @summary_through(marker - 1)
   @begin_interval(marker)
   closed
