@@ -275,3 +275,101 @@ test "each run is measured like its own packets, whatever happens to the markers
     }
   }
 }
+
+// Follows README.md's rules for starting a station, and for an earlier marker.
+type Follower { station: Station? = none, last: Summary? = none, kept: List<Summary> = [] }
+
+fn Follower.record(edit self, arrival: Packet) {
+  if edit @station is some(recorder) { recorder.record(arrival) }
+}
+
+fn Follower.mark(edit self, marker: u64) {
+  edit recorder = @station else {
+    @station = Station.new(Layout.new(), interval: marker)
+    return
+  }
+
+  run = recorder.close_at_marker(marker) catch e {
+    if e is :earlier_marker { self = Follower { kept: @kept } }
+    return
+  }
+
+  if replace(edit @last, run) is some(previous) { @kept.push(previous) }
+}
+
+// Returns each run's first interval, and its report.
+fn Follower.reports(self, sent: [Summary]) -> List<(u64, Report)> {
+  runs = if @last is some(run) { @kept + [run] } else { copy @kept }
+  runs.map(run => {
+    same = sent.filter(one => run.interval <= one.interval <= run.coverage.last_interval)
+    (run.interval, compare(merge(same), run))
+  })
+}
+
+// The sender starts in interval 6, and sends a marker after each 1,000 of its 6,000 packets. The
+// receiver is switched on at the id 600, and gets the marker 9 as `damaged`.
+fn join_live_cable(damaged: u64) -> List<(u64, Report)> {
+  var sender = Station.new(Layout.new(), interval: 6), sent = List<Summary>()
+  var receiver = Follower {}
+  for id in 0..6000 {
+    sender.record(packet(u64(id), 100 * id))
+    if id >= 600 { receiver.record(packet(u64(id), 100 * id + 50_000)) }
+    if id % 1000 == 999 {
+      sent.push(sender.close_at_marker(u64(7 + id / 1000)))
+      receiver.mark(if sender.interval == 9 { damaged } else { sender.interval })
+    }
+  }
+
+  receiver.reports(sent)
+}
+
+test "a receiver joins a live cable, and recovers from getting ahead" {
+  reports = join_live_cable(damaged: 13)
+  expect reports.map(((interval, _)) => interval) == [7, 11]
+  for (_, found) in reports {
+    expect found.sent == 1000 and found.lost() == 0 and found.min_strays == 0
+    expect found.delay == Delay { total: 50_000_000, packets: 1000 }
+  }
+}
+
+// The true marker 10 then looks like a repeat. README.md warns of this.
+test "a marker that's just one too high isn't noticed" {
+  expect join_live_cable(damaged: 10).map(((interval, found)) => (interval, found.lost()))
+    == [(7, 0), (8, 1000), (10, -1000), (11, 0)]
+}
+
+type Passing = marker_arrives | marker_is_lost | marker_jumps(u8)
+
+// A marker that jumps is at least two too high, and the one after it arrives.
+test "a receiver that follows the rules reports no false loss, wherever it joins" (
+  passings: List<Passing>,
+  joins_at: u8,
+) {
+  var sender = Station.new(Layout.new()), sent = List<Summary>(), receiver = Follower {}
+  errors: List<u64?> = (passings + [Passing.marker_arrives, :marker_arrives]).flat_map(passing => {
+    match passing {
+      :marker_arrives => [some(u64(0))]
+      :marker_is_lost => [none]
+      :marker_jumps(extra) => [some(u64(extra) + 2), some(u64(0))]
+    }
+  })
+
+  first_seen = joins_at % (3 * errors.size - 3)
+  for id in 0..3 * errors.size {
+    sender.record(packet(u64(id), 100 * id))
+    if id >= first_seen { receiver.record(packet(u64(id), 100 * id + 50)) }
+    if id % 3 == 2 {
+      sent.push(sender.close_interval())
+      if id >= first_seen and errors[id / 3] is some(error) {
+        receiver.mark(sender.interval + error)
+      }
+    }
+  }
+
+  reports = receiver.reports(sent)
+  expect reports.last()?.0 == sender.interval - 1
+  for (_, found) in reports {
+    expect found.lost() == 0
+      and found.delay == Delay { total: 50 * found.sent, packets: found.sent }
+  }
+}
