@@ -36,7 +36,7 @@ average delay 62.5, from 2 packets
 | Call | What it does |
 |-|-|
 | `Layout.new(buckets, one_in, seed)` | Chooses the buckets in each bank (256), the banks' sampling rates (`[1, 8, 64, 512, 4096]`) and the hash's seed (5). The rates are rising powers of two, starting with the full bank's 1. |
-| `Station.new(layout, interval)` | Starts one end's tables for one interval. They take 32 bytes a bucket, or 40 KiB by default. |
+| `Station.new(layout, interval)` | Starts one end's tables for one interval. On a live cable, start it only at a marker. The tables take 32 bytes a bucket, or 40 KiB by default. |
 | `Station.for_queue(layout, queue, queue_count, interval)` | Does the same for one of an end's 1 to 4,096 queues, which are numbered from 0. `Station.new` makes queue 0 of 1. |
 | `record(packet)`, `record_all(packets)` | Records one packet, or a batch more quickly. |
 | `summary()` | Returns the banks, which `encode()` and `Summary.decode(bytes)` carry to the other end. |
@@ -51,7 +51,7 @@ A report has `sent`, `received`, `lost()` and `loss_rate()`. Its `delay` has the
 Its `min_strays` says how many *strays* arrived at least. Those are duplicates, and packets that weren't sent in this interval. Each of the full bank's buckets adds what it received beyond what was sent, or 1 if its counts agree but its check values don't.
 
 - **Strays can bias the delay.** A packet that's slow enough to arrive an interval late drops out of the average, which then reads too low. If as many come in as go out, the loss is 0, so look at `min_strays` too.
-- **Loss can hide strays.** A bucket that lost more packets than it gained shows none, so 0 doesn't mean that there were none unless the loss is 0 too.
+- **Loss can hide strays.** A bucket that lost more packets than it gained shows none, so there may have been more than `min_strays`, even if it's 0.
 - **Times** can be in any unit, and delays come back in that unit. The clocks have to be synchronized, since any offset counts as delay. They mustn't wrap around, so extend a 32-bit hardware timestamp first.
 - **One bad timestamp** can spoil an average that has full support and no loss, so give `compare_within` a range if you know one. A small error, or a steady clock offset, can still pass, as long as each bucket's average stays in the range.
 - **Ids** have to be the same at both ends, and unique within an interval and its neighbors. Use a sequence number that runs on from one interval to the next, or a 64-bit hash of the bytes that the cable doesn't change, if those never repeat. If ids restart, a late packet can pass for the next interval's packet with the same id, and the delay is then wrong with no warning.
@@ -156,8 +156,88 @@ average delay 60, from 2 packets
 - **A run is like a merged one,** so its ids have to be unique throughout, its losses add up, and the first version refuses its bytes.
 - **An outage can be any length.** Closing takes the same time and memory, however many markers were lost.
 - **A repeated marker** has the station's own interval, and fails with `stale_marker`. Catch that and go on recording, since nothing has changed.
-- **A lower marker** fails with `earlier_marker`, and a station never goes back. Drop the station and its last summary, and start a new one at the next marker.
+- **A lower marker** fails with `earlier_marker`, and a station never goes back. Follow the second rule below.
 - **A marker's number is taken on trust,** so check that it wasn't damaged.
+
+## Joining a live cable, and recovering
+1. **Start a station only at a marker, with that marker's number.** One that starts partway through an interval reports the packets that it missed as lost, and the tables can't tell the difference.
+2. **After an earlier marker, drop the station and its last summary, and start a new one at the next marker.** A station can't tell a late marker from being ahead of the sender, so do this for both. If you've already made a report from that summary, discard it.
+
+Here the receiver is switched on partway through interval 6, and the marker 9 arrives as 13.
+
+```stet
+import cable/lda { Layout, Packet, Station, Summary }
+
+// `last` is the station's last summary, which an earlier marker may yet discredit.
+type Receiver { station: Station? = none, last: Summary? = none, kept: List<Summary> = [] }
+
+fn Receiver.on_packet(edit self, packet: Packet) {
+  if edit @station is some(station) { station.record(packet) }
+}
+
+fn Receiver.on_marker(edit self, marker: u64) {
+  edit station = @station else {
+    @station = Station.new(Layout.new(), interval: marker)
+    return
+  }
+
+  run = station.close_at_marker(marker) catch e {
+    if e is :earlier_marker {
+      @station = none
+      @last = none
+    }
+
+    return
+  }
+
+  @keep_last()
+  @last = run
+}
+
+fn Receiver.keep_last(edit self) {
+  if @last.take() is some(run) { @kept.push(run) }
+}
+
+fn main() {
+  var sender = Station.new(Layout.new(), interval: 6), sent = List<Summary>()
+  var receiver = Receiver {}
+  for id in 0..6000 {
+    sender.record(Packet { id: u64(id), time: 100 * id })
+    if id >= 600 { receiver.on_packet(Packet { id: u64(id), time: 100 * id + 50_000 }) }
+    if id % 1000 == 999 {
+      marker = sender.interval + 1
+      sent.push(sender.close_at_marker(marker))
+      receiver.on_marker(if marker == 9 { 13 } else { marker })
+    }
+  }
+
+  receiver.keep_last()  // The measurement is over.
+  for run in receiver.kept {
+    same = sent.filter(one => run.interval <= one.interval <= run.coverage.last_interval)
+    report = lda.compare(lda.merge(same), run)
+    Console.print("interval {run.interval}: lost {report.lost()} of {report.sent}")
+    Console.print("  at least {report.min_strays} strays")
+    if report.delay is some(delay) {
+      Console.print("  average delay {delay.average()}, from {delay.packets} packets")
+    }
+  }
+}
+```
+```text
+interval 7: lost 0 of 1000
+  at least 0 strays
+  average delay 50000, from 1000 packets
+interval 11: lost 0 of 1000
+  at least 0 strays
+  average delay 50000, from 1000 packets
+```
+
+A marker that was only late costs a good summary and a restart. And the rules miss these faults, each of which can still give a false loss:
+- **A marker that's just one too high.** The true marker with that number then looks like a repeat, so one report has an interval's packets too few, and the next has that many too many. A larger jump is missed in the same way if the markers that would have been earlier are lost.
+- **Two wrong markers in a row,** if the second is higher still. Only the second one's summary is dropped.
+- **A marker that's too low, but is accepted,** because it follows lost markers or it starts the station.
+- **A late or repeated marker that starts the station,** which then begins partway through an interval.
+- **A sender that begins counting again,** if the first of its markers to arrive isn't lower than the station's interval. Whenever it does begin again, drop its old summaries too, since their numbers will be reused.
 
 ## What's proved
 These hold for every layout and any packets, within the limits under "Where the proofs stop". A bucket is *usable* if it has packets, and its count and check value agree at both ends. The *combined delay* is the report's `delay`, and its *support* is the number of packets behind it. The laws are in proved.stet and on the functions themselves, in terms that rules.stet, merge_rules.stet and placement.stet define.
@@ -208,7 +288,7 @@ These hold for every layout and any packets, within the limits under "Where the 
 - The proofs are about calls that return. A layout that's too large for memory isn't refused in advance, and ends the program, so check the size of one that comes from a peer.
 - They take the times as given, so they can't tell whether the clocks were synchronized.
 - They take each station's queue and queue count as given. If an end has more queues than its stations were told, the others' packets read as loss. Nor can they tell which end a summary came from.
-- They take interval numbers as given, and don't show that both ends recorded the same packets under them. A damaged marker, a sender that begins counting again, or a station that starts partway through an interval can give a report with a false loss, and no warning. So discard the reports for those intervals, including the first one after the receiver is back in step.
+- They take interval numbers as given, and don't show that both ends recorded the same packets under them. A damaged marker, a sender that begins counting again, or a station that starts partway through an interval can give a report with a false loss, and no warning. The rules under "Joining a live cable, and recovering" avoid most of those, and that section lists what they miss. If you learn of one in some other way, discard the reports for those intervals, including the first one after the receiver is back in step.
 
 ## What's checked at run time
 - `decode` refuses a summary if its coverage is impossible, its layout is invalid, its banks don't fit the layout, it has over 2^56 packets, or its banks contradict each other. That means that a bucket isn't the next bank's bucket plus some more packets, or has a time sum that its count can't reach, or is empty and has a check value. It doesn't look for ids that have the check values, so a well-made forgery passes.
@@ -221,6 +301,8 @@ These hold for every layout and any packets, within the limits under "Where the 
 - That this version's copy of the first format has the same bytes as the first version wrote.
 - What `queue_count()` returns, and that `missing_queues()` is in rising order.
 - That closing at a distant marker is quick, by a jump from interval 0 to 2^64 - 1.
+- That a receiver that starts at a marker, and starts again after an earlier one, reports no false loss when a marker is two or more too high and the next one arrives.
+- That this page's examples print what it shows.
 - That rounding keeps the sign of `average()` and `loss_rate()`.
 
 The tests also compare recording and whole reports with a plain version that keeps every packet, and merged coverage with one that looks at every interval. test/large.stet measures five million packets with up to two million columns, and test/large_merge.stet merges up to 4,096 queues and up to 200,000 intervals, with and without lost markers.
