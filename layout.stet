@@ -29,13 +29,14 @@ pub type Layout {
 
 pub Layout is Equal, Bytes
 
-pub type LayoutError = bad_bucket_count | bad_sampling_rates
+pub type LayoutError = bad_bucket_count | bad_sampling_rates | bad_seed
 
 LayoutError is Shown {
   fn text(self) -> Text {
     match self {
       :bad_bucket_count => "a bank needs from 1 to {max_buckets} buckets"
       :bad_sampling_rates => "one_in must be rising powers of two, from 1 to at most {max_one_in}"
+      :bad_seed => "the seed can't be 0"
     }
   }
 }

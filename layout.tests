@@ -17,6 +17,15 @@ test "rates have to be rising powers of two that begin with the full bank" {
   for one_in in refused { expect Layout.new(one_in: one_in) fails :bad_sampling_rates }
 }
 
+test "the seed 0 is refused, after the other reasons" {
+  expect Layout.new(seed: 0) fails :bad_seed
+  expect Layout.new(0, seed: 0) fails :bad_bucket_count
+  expect Layout.new(one_in: [2], seed: 0) fails :bad_sampling_rates
+
+  seed = each(1, u64.max_value())
+  expect Layout.new(seed: seed).seed == seed
+}
+
 // These are the first two outputs of the reference SplitMix64 for the seed 0.
 test "the hash is SplitMix64's" {
   expect scramble(0x9e37_79b9_7f4a_7c15) == 0xe220_a839_7b1d_cdaf

@@ -1,4 +1,5 @@
 import codec
+import ./merge { merge }
 import ./model { SmallLayout, covering, summary_of, with_coverage }
 import ./report { Delay, compare }
 import ./station { Packet, Station }
@@ -38,6 +39,22 @@ test "the encoding hasn't changed" {
   first_version = codec.from_hex(hex) else panic("it should be hex")
   expect Summary.decode(first_version) == sample() and sample().encode() == first_version
   expect Summary.decode(first_version).coverage == covering(4, 4)
+}
+
+test "an old peer's summary with the seed 0 still decodes, starts a station, merges and compares" {
+  hex = "83a54b347f3eb60761a103529a36af45e419da071faabbdd14b4a4b84c0283c502e9ec81ee010041019610e545"
+  sent = Summary.decode(codec.from_hex(hex) else panic("it should be hex"))
+  expect codec.hex(sent.encode()) == hex and sent.layout.seed == 0 and sent.interval == 7
+
+  var station = Station.new(sent.layout, interval: 7)
+  station.record_all([Packet { id: 1, time: 1050 }, Packet { id: 2, time: 1070 }])
+  received = station.close_interval()
+  report = compare(sent, received)
+  expect report.lost() == 0 and report.delay == Delay { total: 110, packets: 2 }
+
+  idle = Station.for_queue(sent.layout, 0, 1, interval: 8).summary()
+  run = Summary.decode(merge([sent, idle]).encode())
+  expect compare(run, merge([received, station.summary()])) == report
 }
 
 test "the second format hasn't changed" {
