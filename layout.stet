@@ -51,6 +51,12 @@ pub fn Layout.new(
     result.buckets == buckets and result.one_in == one_in and result.seed == seed
   }
 
+  // A counter's first packet always shows in its buckets' check values.
+  claim if succeeds { check_of(hash_of(0, result.key())) != 0 } by {
+    checks_differ(0, result.key(), result.key())
+    scramble_keeps_apart(seed, 0)
+  }
+
   if not (1 <= buckets <= max_buckets) { fail :bad_bucket_count }
   if not has_valid_rates(one_in) { fail :bad_sampling_rates }
   Layout { buckets, one_in, seed }

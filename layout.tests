@@ -69,3 +69,18 @@ test "the default seed doesn't favor the ids that a counter starts with" {
     expect layout.one_in[layout.sparsest_bank(hash.trailing_zeros())] <= 256 * n
   }
 }
+
+// If two pairs had the same check value, one could take the other's place in a usable bucket.
+test "under any seed that's accepted, no two of a counter's first ids can pass for two others" (
+  seed: u64,
+) {
+  layout = Layout.new(seed: seed) catch :bad_seed { return }
+  checks = List.filled_by(64, id => check_of(hash_of(u64(id), layout.key())))
+  var sums = Set<u64>()
+  for id, check in checks {
+    for other in checks[..=id] {
+      expect not sums.has(check +% other)
+      sums.add(check +% other)
+    }
+  }
+}
