@@ -32,6 +32,6 @@ The owner has decided these:
 - **The banks are combined by column.** They overlap, so adding them up would count some packets twice. Each column is taken from the densest bank whose bucket is usable there, and each bank is also reported alone.
 - **The loss is sent minus received,** as in RTP, so duplicates and strays from another interval can make it negative.
 - **Ids never restart.** A station can't enforce that, since a late packet looks just like one with the same id.
-- **The seed 0 is accepted,** with README.md's warning that it can skew an estimate under loss. The default is 5.
+- **The seed 0 is refused only when a layout is made.** An old peer's summaries that have it still decode, merge and compare, and their layout can start a station.
 - **A layout's size has no further limit.** It can have up to 2^32 - 1 buckets, and a station that doesn't fit in memory ends the program.
 - **Summaries aren't authenticated.** The checksum catches accidents, and a well-made forgery passes.

@@ -35,7 +35,7 @@ average delay 62.5, from 2 packets
 
 | Call | What it does |
 |-|-|
-| `Layout.new(buckets, one_in, seed)` | Chooses the buckets in each bank (256), the banks' sampling rates (`[1, 8, 64, 512, 4096]`) and the hash's seed (5). The rates are rising powers of two, starting with the full bank's 1. |
+| `Layout.new(buckets, one_in, seed)` | Chooses the buckets in each bank (256), the banks' sampling rates (`[1, 8, 64, 512, 4096]`) and the hash's seed (5). The rates are rising powers of two, starting with the full bank's 1. It fails with `bad_bucket_count`, `bad_sampling_rates`, or `bad_seed` for the seed 0, in that order. |
 | `Station.new(layout, interval)` | Starts one end's tables for one interval. On a live cable, start it only at a marker. The tables take 32 bytes a bucket, or 40 KiB by default. |
 | `Station.for_queue(layout, queue, queue_count, interval)` | Does the same for one of an end's 1 to 4,096 queues, which are numbered from 0. `Station.new` makes queue 0 of 1. |
 | `record(packet)`, `record_all(packets)` | Records one packet, or a batch more quickly. |
@@ -56,7 +56,8 @@ Its `min_strays` says how many *strays* arrived at least. Those are duplicates, 
 - **One bad timestamp** can spoil an average that has full support and no loss, so give `compare_within` a range if you know one. A small error, or a steady clock offset, can still pass, as long as each bucket's average stays in the range.
 - **Ids** have to be the same at both ends, and unique within an interval and its neighbors. Use a sequence number that runs on from one interval to the next, or a 64-bit hash of the bytes that the cable doesn't change, if those never repeat. If ids restart, a late packet can pass for the next interval's packet with the same id, and the delay is then wrong with no warning.
 - **Intervals** have to cover the same packets at both ends, so end one by a marker or a sequence number and not by the clock. If a marker can be lost, close with `close_at_marker`, as "Lost markers" shows. A packet in the wrong interval spoils buckets, and shifts the loss by one, unless both ends merge the two intervals. The loss is sent minus received, so duplicates can hide it or make it negative.
-- **The seed** can be any number, but avoid 0. Under it every bank samples the id 0, so under loss that one packet can skew the estimate, and the check value is weaker against duplicates. If the other end runs a version whose default seed is 0, pass the same seed at both ends, or `compare` refuses their summaries.
+- **The seed** can be any number but 0, and has to be the same at both ends.
+- **An old peer's seed may be 0.** Its summaries still decode, merge and compare, and `Station.new(summary.layout, interval)` starts a station that matches them. Give that peer another seed if you can. Under 0 every bank samples the id 0, so under loss that one packet can skew the estimate. The check value is also weaker against duplicates, so a spoiled bucket can pass, and the delay is then wrong with no warning.
 - **A bank works** until an interval loses about `buckets × one_in` packets, so the default layout suits up to about a million losses.
 - **The checks catch accidents, not attacks.** Two different sets of ids can have the same count and 64-bit check value, though that's vanishingly rare by chance.
 
@@ -243,6 +244,7 @@ A marker that was only late costs a good summary and a restart. And the rules mi
 These hold for every layout and any packets, within the limits under "Where the proofs stop". A bucket is *usable* if it has packets, and its count and check value agree at both ends. The *combined delay* is the report's `delay`, and its *support* is the number of packets behind it. The laws are in proved.stet and on the functions themselves, in terms that rules.stet, merge_rules.stet and placement.stet define.
 
 **Recording**
+- `Layout.new` refuses exactly an impossible bucket count, impossible rates and the seed 0, in that order. Under any seed that it accepts, the id 0 adds something to a check value.
 - Every bucket of every bank has the count, time sum and check value of just the packets that belong in it, whatever mix of `record` and `record_all` recorded them.
 - Recording never allocates, and can only panic by overflowing a bucket.
 - `summary` never indexes outside its tables, and covers just its station's queue and interval.

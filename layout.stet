@@ -14,7 +14,6 @@ pub const max_one_in = 1 << 32
 
 const default_one_in: List<Int> = [1, 8, 64, 512, 4096]
 
-// Under the seed 0, the id 0 has the hash 0, so every bank would sample a counter's first packet.
 // This seed leaves the ids that counters start with out of the sparse banks.
 const default_seed: u64 = 5
 
@@ -41,12 +40,24 @@ LayoutError is Shown {
   }
 }
 
+// Under the seed 0, the id 0 has the hash 0. Every bank would sample a counter's first packet, and
+// two copies of one id could pass for two others. The type still allows it, so that an old peer's
+// summaries decode.
 pub fn Layout.new(
   buckets: Int = 256,
   one_in: [Int] = default_one_in,
   seed: u64 = default_seed,
 ) -> Layout fails LayoutError {
-  claim succeeds == (1 <= buckets <= max_buckets and has_valid_rates(one_in))
+  claim if not (1 <= buckets <= max_buckets) {
+    fails :bad_bucket_count
+  } else if not has_valid_rates(one_in) {
+    fails :bad_sampling_rates
+  } else if seed == 0 {
+    fails :bad_seed
+  } else {
+    succeeds
+  }
+
   claim if succeeds {
     result.buckets == buckets and result.one_in == one_in and result.seed == seed
   }
@@ -59,6 +70,7 @@ pub fn Layout.new(
 
   if not (1 <= buckets <= max_buckets) { fail :bad_bucket_count }
   if not has_valid_rates(one_in) { fail :bad_sampling_rates }
+  if seed == 0 { fail :bad_seed }
   Layout { buckets, one_in, seed }
 }
 

@@ -1,5 +1,6 @@
 // A slow, plain version of the package, which keeps every packet, and helpers for the tests.
 
+import bytes { Bytes }
 import ./bucket { Bucket }
 import ./coverage { Coverage, Queues }
 import ./layout { Layout }
@@ -18,7 +19,15 @@ pub fn SmallLayout.layout(self) -> Layout {
     if is_used { one_in.push(2 << i) }
   }
 
-  Layout.new(@buckets, one_in, @seed)
+  peer_layout(@buckets, one_in, @seed)
+}
+
+data PeerLayout is Bytes { buckets: Int, one_in: List<Int>, seed: u64 }
+
+// Returns a layout as it's decoded from a peer, which is the only way to get one with the seed 0.
+pub fn peer_layout(buckets: Int, one_in: [Int], seed: u64) -> Layout {
+  encoded = bytes.encode(PeerLayout { buckets, one_in, seed })
+  bytes.try_decode<Layout>(encoded) else panic("the layout should be valid")
 }
 
 pub fn summary_of(layout: Layout, packets: [Packet]) -> Summary {

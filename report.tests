@@ -1,7 +1,7 @@
 import random
 import ./layout { Layout }
 import ./model {
-  SmallLayout, covering, plain_bucket_delays, plain_report, summary_of, with_coverage,
+  SmallLayout, covering, peer_layout, plain_bucket_delays, plain_report, summary_of, with_coverage,
 }
 import ./station { Packet, Station }
 
@@ -102,7 +102,7 @@ test "the check value catches what equal counts hide" {
 
 // Under the seed 0, the id 0 adds nothing to the check value.
 test "the count catches what equal check values hide" {
-  layout = Layout.new(1, [1], seed: 0)
+  layout = peer_layout(1, [1], seed: 0)
   sent = summary_of(layout, packets_at(0, [0, 1]))
   received = summary_of(layout, packets_at(5, [1]))
   expect sent.banks[0][0].check == received.banks[0][0].check
@@ -203,7 +203,11 @@ test "a slow first packet doesn't skew the estimate under loss" {
 }
 
 test "summaries with different layouts are refused" {
-  other = each(Layout.new(255), Layout.new(one_in: [1, 8, 64, 512, 2048]), Layout.new(seed: 0))
+  other = each(
+    Layout.new(255),
+    Layout.new(one_in: [1, 8, 64, 512, 2048]),
+    peer_layout(256, Layout.new().one_in, seed: 0),
+  )
   expect compare(summary_of(Layout.new(), []), summary_of(other, [])) fails :different_layouts
 }
 

@@ -1,6 +1,6 @@
 import codec
 import ./merge { merge }
-import ./model { SmallLayout, plain_bucket, plain_column, summary_of }
+import ./model { SmallLayout, peer_layout, plain_bucket, plain_column, summary_of }
 
 fn expect_plain_buckets(layout: Layout, packets: [Packet]) {
   summary = summary_of(layout, packets)
@@ -21,7 +21,7 @@ test "each bucket holds just the packets that belong in it" (
 
 // The id 0 has the hash 0 under the seed 0, which no generated test could reach otherwise.
 test "the sparsest possible bank samples a packet too" {
-  layout = Layout.new(3, [1, 2, 1 << 32], seed: 0)
+  layout = peer_layout(3, [1, 2, 1 << 32], seed: 0)
   packets = List.filled_by(20, n => Packet { id: u64(n), time: n })
   expect summary_of(layout, packets).banks[2][0].count == 1
   expect_plain_buckets(layout, packets)
@@ -58,7 +58,7 @@ test "batches give the same summary as single packets" (
 // Generated batches seldom fill a block.
 test "batches that end near the edge of a block" {
   size = each(1, 2, 5) * block_size + each(-1, 0, 1)
-  layout = Layout.new(each(1, 7, 256), [1, 2, 16, 1 << 32], seed: each(0, 5))
+  layout = peer_layout(each(1, 7, 256), [1, 2, 16, 1 << 32], seed: each(0, 5))
   packets = List.filled_by(size, n => Packet { id: u64(n), time: Int.max_value() - n * n })
   var station = Station.new(layout)
   station.record_all(packets)
@@ -82,7 +82,7 @@ test "a wide layout is used to its full width, by single packets and by batches"
 }
 
 test "a layout with every possible bank" {
-  layout = Layout.new(2, List.filled_by(33, bank => 1 << bank), seed: 0)
+  layout = peer_layout(2, List.filled_by(33, bank => 1 << bank), seed: 0)
   packets = List.filled_by(5 * block_size, n => Packet { id: u64(n), time: n })
   var station = Station.new(layout)
   station.record_all(packets)
