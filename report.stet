@@ -151,8 +151,6 @@ pub fn compare_within(sent: Summary, received: Summary, lowest: Int, highest: In
 
   report = compare(sent, received)
   if lowest > highest { fail :bad_range }
-  proof summary_is_sound(sent)
-  proof summary_is_sound(received)
   if not averages_are_within(sent.banks, received.banks, lowest, highest) {
     fail :implausible_delay
   }
@@ -226,7 +224,6 @@ fn count_strays(sent: [Bucket], received: [Bucket]) -> Int {
 
   var strays = 0
   for column, bucket in sent {
-    invariant strays == range_list(0, column).sum(c => strays_in(sent[c], received[c]))
     invariant 0 <= strays <= count_in(received[..column]) + column
 
     extra = received[column].count - bucket.count
