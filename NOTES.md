@@ -1,7 +1,7 @@
 # Notes
 
 ## Open questions about the spec
-None.
+- **Should the few other seeds that act like 0 be refused too?** The hash mixes each id with the scrambled seed, so a seed that scrambles to a small number only reorders a counter's ids, and has the seed 0's weakness. Under the seed 10,839,530,715,563,148,754, two copies of the id 14 pass for the ids 1 and 31. Nobody would choose one by accident, and the ticket names only 0, so they're accepted.
 
 ## Rules that must always hold
 1. A bucket whose counts or check values disagree never contributes to the delay.

@@ -285,7 +285,7 @@ These hold for every layout and any packets, within the limits under "Where the 
 
 ## Where the proofs stop
 - The proofs use the package's own hash to say where a packet belongs. All that's proved of the hash is that different ids add different amounts to a check value.
-- A bucket with two or more strays or duplicates in lost packets' places can agree by chance. It then counts as usable, and the delay is wrong with no warning. That's likelier in a wide, sparse bank, whose buckets hold similar hashes. It's about once in 2^60 with the default layout, 2^48 with two million buckets, and 2^25 with 256 buckets that sample one in 2^32. Those odds don't hold for the seed 0, under which, for example, two copies of the id 15 have the same check value as the ids 0 and 30.
+- A bucket with two or more strays or duplicates in lost packets' places can agree by chance. It then counts as usable, and the delay is wrong with no warning. That's likelier in a wide, sparse bank, whose buckets hold similar hashes. It's about once in 2^60 with the default layout, 2^48 with two million buckets, and 2^25 with 256 buckets that sample one in 2^32. Those odds don't hold for the seed 0, under which, for example, two copies of the id 15 have the same check value as the ids 0 and 30. Nor do they hold for a seed that's been worked out to act like 0, which isn't refused.
 - Damage to several bytes can pass the checksum, about once in 2^32.
 - The proofs are about calls that return. A layout that's too large for memory isn't refused in advance, and ends the program, so check the size of one that comes from a peer.
 - They take the times as given, so they can't tell whether the clocks were synchronized.
@@ -298,7 +298,7 @@ These hold for every layout and any packets, within the limits under "Where the 
 
 ## What's only tested
 - That the hash is SplitMix64's and spreads packets evenly, that the default seed doesn't favor a counter's first ids, and that estimates under loss are close to the truth.
-- That the check value reveals several strays or duplicates in one bucket.
+- That the check value reveals several strays or duplicates in one bucket, and that under generated seeds no two of a counter's first 64 ids can pass for two others.
 - That a summary that's cut short or has extra bytes is refused.
 - That this version's copy of the first format has the same bytes as the first version wrote.
 - What `queue_count()` returns, and that `missing_queues()` is in rising order.

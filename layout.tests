@@ -71,7 +71,7 @@ test "the default seed doesn't favor the ids that a counter starts with" {
 }
 
 // If two pairs had the same check value, one could take the other's place in a usable bucket.
-test "under any seed that's accepted, no two of a counter's first ids can pass for two others" (
+test "under a generated seed that's accepted, no two of a counter's first ids can pass for two others" (
   seed: u64,
 ) {
   layout = Layout.new(seed: seed) catch :bad_seed { return }
