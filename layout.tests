@@ -26,6 +26,15 @@ test "the seed 0 is refused, after the other reasons" {
   expect Layout.new(seed: seed).seed == seed
 }
 
+test "a refused seed says why" {
+  expect Layout.new(seed: 0) fails reason and "{reason}" == "the seed can't be 0"
+}
+
+// The checks are for accidents, and nobody would choose this seed by accident.
+test "a seed that was worked out to act like 0 is accepted" {
+  expect Layout.new(seed: 10_839_530_715_563_148_754).seed == 10_839_530_715_563_148_754
+}
+
 // These are the first two outputs of the reference SplitMix64 for the seed 0.
 test "the hash is SplitMix64's" {
   expect scramble(0x9e37_79b9_7f4a_7c15) == 0xe220_a839_7b1d_cdaf

@@ -90,14 +90,17 @@ test "merging intervals recovers the packets that crossed between them" {
   received = split_by_clock(50_000)
 
   early = compare(sent[0], received[0])
-  expect early.lost() == 500 and early.delay == Delay { total: 15_850_000, packets: 317 }
+  expect early.lost() == 500 and early.min_strays == 0
+  expect early.delay == Delay { total: 15_850_000, packets: 317 }
 
   late = compare(sent[1], received[1])
-  expect late.lost() == -500 and late.delay == Delay { total: 11_050_000, packets: 221 }
+  expect late.lost() == -500 and late.min_strays == 500
+  expect late.delay == Delay { total: 11_050_000, packets: 221 }
 
   both = compare(merge(sent), merge(received))
-  expect both.sent == 3000 and both.lost() == 0
+  expect both.sent == 3000 and both.lost() == 0 and both.min_strays == 0
   expect both.delay == Delay { total: 150_000_000, packets: 3000 }
+  expect compare_within(merge(sent), merge(received), 50_000, 50_000) == both
   expect compare(merge(sent), received[0]) fails :different_intervals
 }
 
@@ -147,6 +150,19 @@ test "the first reason is given, even if it's in the last interval" {
   expect merge(faults + [other_layout]) fails :different_layouts
   for order in every_order(faults) { expect merge(order) fails :different_queue_counts }
   expect merge(faults[..4]) fails :overlap
+}
+
+test "a bad range is refused only after the summaries' own faults" {
+  complete = whole(7)
+  half = queue(0, 2)
+  other_seed = queue(0, 1, layout: Layout.new(seed: 6))
+  expect compare_within(complete, other_seed, 1, 0) fails :different_layouts
+  expect compare_within(half, each(complete, half), 1, 0) fails :incomplete_sender
+  expect compare_within(complete, half, 1, 0) fails :incomplete_receiver
+  expect compare_within(complete, complete, 1, 0) fails :bad_range
+
+  idle = compare_within(complete, complete, 0, 0)
+  expect idle.sent == 0 and idle.min_strays == 0 and idle.delay is none
 }
 
 // Returns a summary of the ids 0 to 999,999, each at the time that `stamp` gives it.
@@ -219,6 +235,30 @@ test "one of an end's queues may miss a marker that another gets" {
 
   found = compare(sent, merge(each(every_order([run, seventh, eighth]))))
   expect found.sent == 4 and found.received == 4
+  expect found.delay == Delay { total: 260, packets: 4 }
+}
+
+test "queues that miss different markers merge only at one that they both get" {
+  var sender = Station.new(Layout.new(), interval: 7)
+  sender.record_all([packet(1, 1000), packet(2, 1010), packet(3, 2000), packet(4, 3000)])
+  sent = sender.close_at_marker(10)
+
+  var stations = List.filled_by(2, n => Station.for_queue(Layout.new(), n, 2, interval: 7))
+  stations[0].record(packet(1, 1050))
+  stations[1].record(packet(2, 1070))
+  firsts: List<Summary> = [stations[0].close_at_marker(8), stations[1].close_at_marker(9)]
+  stations[0].record(packet(3, 2070))
+  stations[1].record(packet(4, 3080))
+  seconds: List<Summary> = [stations[0].close_at_marker(10), stations[1].close_at_marker(10)]
+
+  expect merge(firsts) fails :gap
+  for second in seconds { expect merge(firsts + [second]) fails :gap }
+
+  run = merge(each(every_order(firsts + seconds)))
+  expect run.coverage.is_complete() and is_run(run, 7, 9) and run.interval == 7
+
+  found = compare(sent, run)
+  expect found.sent == 4 and found.lost() == 0 and found.min_strays == 0
   expect found.delay == Delay { total: 260, packets: 4 }
 }
 

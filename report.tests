@@ -253,6 +253,15 @@ test "both of a range's limits are allowed, and nothing is rounded" {
   expect compare_within(sent, later, 51, each(50, 60)) fails :different_intervals
 }
 
+test "a negative average isn't rounded either" {
+  layout = Layout.new(1, [1], seed: 5)
+  sent = summary_of(layout, packets_at(100, [1]) + packets_at(110, [2]))
+  received = summary_of(layout, packets_at(70, [1]) + packets_at(115, [2]))
+  expect compare_within(sent, received, -13, -12).delay == Delay { total: -25, packets: 2 }
+  expect compare_within(sent, received, -12, 0) fails :implausible_delay
+  expect compare_within(sent, received, -20, -13) fails :implausible_delay
+}
+
 test "the most extreme delays are outside even the widest range" {
   layout = Layout.new(1, [1], seed: 5)
   early = summary_of(layout, packets_at(Int.min_value(), [1]))

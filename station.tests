@@ -210,6 +210,14 @@ test "a station that's ahead tells earlier markers from a repeat, and then close
   expect station.close_at_marker(13) == before and before.interval == 12 and before.packets() == 1
 }
 
+test "a refused marker says why" {
+  var station = Station.new(Layout.new(), interval: 12)
+  expect station.close_at_marker(12) fails stale
+    and "{stale}" == "the marker's number isn't after the station's interval"
+  expect station.close_at_marker(11) fails earlier
+    and "{earlier}" == "the marker's number is before the station's interval"
+}
+
 test "closing at a marker is the same as closing each interval and merging" (
   small: SmallLayout,
   earlier: List<List<Packet>>,

@@ -66,6 +66,15 @@ test "the second format hasn't changed" {
   expect codec.hex(summary.encode()) == hex and Summary.decode(encoded) == summary
 }
 
+test "one complete interval in the second format decodes, and then encodes in the first" {
+  hex = "ff83ea41347f3eb683fe19bea0a6e107826c0245e44100010761a103529a36af45e419da071f"
+    + "93d42e6ac82458540283c502e9ec81ee0105410174f10277"
+  summary = Summary.decode(codec.from_hex(hex) else panic("it should be hex"))
+  expect summary.coverage == covering(7, 7) and summary.interval == 7 and summary.packets() == 2
+  expect codec.hex(summary.encode())
+    == "83a54b347f3eb60761a103529a36af45e419da071f93d42e6ac82458540283c502e9ec81ee010541011451341e"
+}
+
 test "the first version's reader refuses all but one complete interval" {
   coverage = each(covering(4, 5), covering(4, 4, [0], 2), covering(4, 5, [1], 2))
   expect bytes.try_decode<FirstFormat>(body_of(with_coverage(sample(), coverage))) is none
