@@ -1,4 +1,4 @@
-import ./model { covering }
+import ./helpers { covering }
 
 test "incomplete coverage tells its queue count and what's missing" {
   coverage = covering(7, 9, [1, 3], 5)

@@ -1,7 +1,8 @@
 // Measurements through the package's own calls.
 
 import codec
-import ./model { SmallLayout, plain_report }
+import ./helpers { SmallLayout }
+import ./model { plain_report }
 
 fn packet(id: u64, time: Int) -> Packet { Packet { id, time } }
 

@@ -1,5 +1,6 @@
 import random
-import ./model { SmallLayout, covering, plain_merge, summary_of, with_coverage }
+import ./helpers { SmallLayout, covering, summary_of, with_coverage }
+import ./model { plain_merge }
 import ./station { Packet }
 
 fn expect_plain_merge(parts: [Coverage]) {
@@ -68,11 +69,11 @@ test "many parts merge as the rules say, even with one missing or added" (seed: 
   rng.shuffle(edit parts)
   expect merge_coverage(parts) == whole
 
-  strays = small_coverages(u64(rng.below(9)))
-  stray = strays[rng.below(strays.size)]
+  candidates = small_coverages(u64(rng.below(9)))
+  extra = candidates[rng.below(candidates.size)]
   expect_plain_merge(parts[1..])
-  expect_plain_merge(parts + [stray])
-  expect_plain_merge(parts[1..] + [stray])
+  expect_plain_merge(parts + [extra])
+  expect_plain_merge(parts[1..] + [extra])
 }
 
 test "the longest runs merge without visiting each interval" {

@@ -1,48 +1,12 @@
-// A slow, plain version of the package, which keeps every packet, and helpers for the tests.
+// A slow, plain version of the package, which keeps every packet.
 
-import bytes { Bytes }
 import ./bucket { Bucket }
-import ./coverage { Coverage, Queues }
+import ./coverage { Coverage }
+import ./helpers { covering }
 import ./layout { Layout }
 import ./merge { MergeError }
 import ./report { BankReport, Delay, Report }
-import ./station { Packet, Station }
-import ./summary { Summary }
-
-// Generated layouts are small, so that a few packets share buckets and reach the sparse banks.
-pub data SmallLayout { buckets: Width, has_rate: [Bool; 4], seed: u64 }
-pub type Width = Int where 1 <= it <= 6
-
-pub fn SmallLayout.layout(self) -> Layout {
-  var one_in: List<Int> = [1]
-  for i, is_used in @has_rate {
-    if is_used { one_in.push(2 << i) }
-  }
-
-  peer_layout(@buckets, one_in, @seed)
-}
-
-data PeerLayout is Bytes { buckets: Int, one_in: List<Int>, seed: u64 }
-
-// Returns a layout as it's decoded from a peer, which is the only way to get one with the seed 0.
-pub fn peer_layout(buckets: Int, one_in: [Int], seed: u64) -> Layout {
-  encoded = bytes.encode(PeerLayout { buckets, one_in, seed })
-  bytes.try_decode<Layout>(encoded) else panic("the layout should be valid")
-}
-
-pub fn summary_of(layout: Layout, packets: [Packet]) -> Summary {
-  var station = Station.new(layout)
-  for packet in packets { station.record(packet) }
-  station.summary()
-}
-
-pub fn covering(first: u64, last: u64, present: [Int] = [0], count: Int = 1) -> Coverage {
-  Coverage.new(first, last, Queues { count, present })
-}
-
-pub fn with_coverage(summary: Summary, coverage: Coverage) -> Summary {
-  Summary.new(summary.layout, coverage, summary.banks)
-}
+import ./station { Packet }
 
 fn plain_scramble(bits: u64) -> u64 {
   var n = bits

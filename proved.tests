@@ -1,4 +1,5 @@
-import ./model { SmallLayout, plain_report }
+import ./helpers { SmallLayout }
+import ./model { plain_report }
 
 // The padding fills some of record_all's blocks.
 test "a whole measurement matches a version that keeps every packet" (

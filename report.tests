@@ -1,8 +1,7 @@
 import random
+import ./helpers { SmallLayout, covering, peer_layout, summary_of, with_coverage }
 import ./layout { Layout }
-import ./model {
-  SmallLayout, covering, peer_layout, plain_bucket_delays, plain_report, summary_of, with_coverage,
-}
+import ./model { plain_bucket_delays, plain_report }
 import ./station { Packet, Station }
 
 fn measure(layout: Layout, sent: [Packet], received: [Packet]) -> Report {

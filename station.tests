@@ -1,6 +1,7 @@
 import codec
+import ./helpers { SmallLayout, peer_layout, summary_of }
 import ./merge { merge }
-import ./model { SmallLayout, peer_layout, plain_bucket, plain_column, summary_of }
+import ./model { plain_bucket, plain_column }
 
 fn expect_plain_buckets(layout: Layout, packets: [Packet]) {
   summary = summary_of(layout, packets)

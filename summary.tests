@@ -1,6 +1,6 @@
 import codec
+import ./helpers { LooseLayout, SmallLayout, covering, summary_of, with_coverage }
 import ./merge { merge }
-import ./model { SmallLayout, covering, summary_of, with_coverage }
 import ./report { Delay, compare }
 import ./station { Packet, Station }
 
@@ -110,8 +110,7 @@ test "input that's cut short or too long is refused" {
   expect Summary.decode(encoded + [0]) fails :bad_checksum
 }
 
-// These have a summary's fields and none of its rules, as a faulty peer's would.
-data LooseLayout { buckets: Int, one_in: List<Int>, seed: u64 = 0 }
+// This has a summary's fields and none of its rules, as a faulty peer's would.
 data LooseSummary is Bytes { layout: LooseLayout, interval: u64 = 0, banks: List<List<Bucket>> }
 
 fn with_checksum(body: [u8]) -> List<u8> { concat([body, crc.crc32c(0, body).le_bytes()]) }
