@@ -28,10 +28,28 @@ pub fn peer_layout(buckets: Int, one_in: [Int], seed: u64) -> Layout {
   bytes.try_decode<Layout>(encoded) else panic("the layout should be valid")
 }
 
-pub fn summary_of(layout: Layout, packets: [Packet]) -> Summary {
-  var station = Station.new(layout)
-  for packet in packets { station.record(packet) }
-  station.summary()
+pub fn packet(id: u64, time: Int) -> Packet { Packet { id, time } }
+
+// Returns a station that has recorded the packets one at a time, as the tests of batches rely on.
+// `queue` is its number and its end's queue count.
+pub fn station_of(
+  layout: Layout = Layout.new(),
+  packets: [Packet] = [],
+  interval: u64 = 0,
+  queue: (Int, Int) = (0, 1),
+) -> Station {
+  var station = Station.for_queue(layout, queue.0, queue.1, interval)
+  for one in packets { station.record(one) }
+  station
+}
+
+pub fn summary_of(
+  layout: Layout = Layout.new(),
+  packets: [Packet] = [],
+  interval: u64 = 0,
+  queue: (Int, Int) = (0, 1),
+) -> Summary {
+  station_of(layout, packets, interval, queue).summary()
 }
 
 pub fn covering(first: u64, last: u64, present: [Int] = [0], count: Int = 1) -> Coverage {

@@ -1,24 +1,8 @@
 // Measurements through the package's own calls.
 
 import codec
-import ./helpers { SmallLayout }
+import ./helpers { SmallLayout, packet, station_of, summary_of }
 import ./model { plain_report }
-
-fn packet(id: u64, time: Int) -> Packet { Packet { id, time } }
-
-fn queue(
-  number: Int,
-  count: Int,
-  packets: [Packet] = [],
-  interval: u64 = 7,
-  layout: Layout = Layout.new(),
-) -> Summary {
-  var recorder = Station.for_queue(layout, number, count, interval)
-  recorder.record_all(packets)
-  recorder.summary()
-}
-
-fn whole(interval: u64) -> Summary { Station.new(Layout.new(), interval).summary() }
 
 fn every_order(summaries: [Summary]) -> List<List<Summary>> {
   var orders: List<List<Summary>> = [[]]
@@ -36,14 +20,17 @@ fn is_run(merged: Summary, first: u64, last: u64) -> Bool {
 }
 
 fn senders() -> List<Summary> {
-  [queue(0, 2, [packet(1, 1000), packet(3, 1020)]), queue(1, 2, [packet(2, 1010), packet(4, 1030)])]
+  [
+    summary_of(packets: [packet(1, 1000), packet(3, 1020)], interval: 7, queue: (0, 2)),
+    summary_of(packets: [packet(2, 1010), packet(4, 1030)], interval: 7, queue: (1, 2)),
+  ]
 }
 
 fn receivers() -> List<Summary> {
   [
-    queue(0, 3, [packet(4, 1110), packet(1, 1050)]),
-    queue(1, 3),
-    queue(2, 3, [packet(2, 1070), packet(3, 1090)]),
+    summary_of(packets: [packet(4, 1110), packet(1, 1050)], interval: 7, queue: (0, 3)),
+    summary_of(interval: 7, queue: (1, 3)),
+    summary_of(packets: [packet(2, 1070), packet(3, 1090)], interval: 7, queue: (2, 3)),
   ]
 }
 
@@ -54,7 +41,7 @@ test "the two ends may spread their packets differently" {
 }
 
 test "a packet that reaches no queue is lost" {
-  arrived = receivers()[..2] + [queue(2, 3, [packet(3, 1090)])]
+  arrived = receivers()[..2] + [summary_of(packets: [packet(3, 1090)], interval: 7, queue: (2, 3))]
   found = compare(merge(senders()), merge(arrived))
   expect found.lost() == 1 and found.delay == Delay { total: 200, packets: 3 }
 }
@@ -108,15 +95,21 @@ test "merging intervals recovers the packets that crossed between them" {
 test "one interval's merged queues encode as the first version's one station did" {
   tiny = Layout.new(1, [1], seed: 5)
   packets = [packet(1, 1000), packet(2, 1010)]
-  merged = merge([queue(0, 2, packets[..1], layout: tiny), queue(1, 2, packets[1..], layout: tiny)])
-  expect merged == queue(0, 1, packets, layout: tiny)
+  merged = merge(List.filled_by(2, n => summary_of(tiny, [packets[n]], interval: 7, queue: (n, 2))))
+  expect merged == summary_of(tiny, packets, interval: 7)
   expect codec.hex(merged.encode())
     == "83a54b347f3eb60761a103529a36af45e419da071f93d42e6ac82458540283c502e9ec81ee010541011451341e"
 }
 
 test "an end's queue count may change between complete intervals" {
-  seventh = List.filled_by(2, n => queue(n, 2, [packet(u64(n), n)]))
-  eighth = List.filled_by(3, n => queue(n, 3, [packet(u64(2 + n), n)], interval: 8))
+  seventh = List.filled_by(2, n => {
+    summary_of(packets: [packet(u64(n), n)], interval: 7, queue: (n, 2))
+  })
+
+  eighth = List.filled_by(3, n => {
+    summary_of(packets: [packet(u64(2 + n), n)], interval: 8, queue: (n, 3))
+  })
+
   run = merge([merge(seventh), merge(eighth)])
   expect run.coverage.is_complete() and is_run(run, 7, 8) and run.packets() == 5
   for order in every_order(seventh + eighth) {
@@ -126,37 +119,49 @@ test "an end's queue count may change between complete intervals" {
 }
 
 test "an incomplete run has the same queues throughout" {
-  run = merge([queue(0, 2), queue(0, 2, interval: 8)])
+  seventh = List.filled_by(2, n => summary_of(interval: 7, queue: (n, 2)))
+  eighth = List.filled_by(2, n => summary_of(interval: 8, queue: (n, 2)))
+  run = merge([seventh[0], eighth[0]])
   expect is_run(run, 7, 8) and run.coverage.missing_queues() == [1]
-  expect merge([run, queue(1, 2)]) fails :gap
+  expect merge([run, seventh[1]]) fails :gap
 
-  completed = merge([run, queue(1, 2), queue(1, 2, interval: 8)])
+  completed = merge([run, seventh[1], eighth[1]])
   expect is_run(completed, 7, 8) and completed.coverage.is_complete()
-  expect merge([queue(0, 2), queue(0, 3, interval: 8)]) fails :gap
+  expect merge([seventh[0], summary_of(interval: 8, queue: (0, 3))]) fails :gap
 }
 
 test "each reason to refuse a merge" {
+  seventh = summary_of(interval: 7)
+  ninth = summary_of(interval: 9)
+  half = summary_of(interval: 7, queue: (0, 2))
   expect merge([]) fails :nothing_to_merge
-  expect merge([whole(7), queue(0, 1, layout: Layout.new(seed: 6))]) fails :different_layouts
-  expect merge([queue(0, 2), queue(0, 3)]) fails :different_queue_counts
-  expect merge([whole(7), queue(1, 2)]) fails :overlap
-  expect merge([whole(7), whole(9)]) fails :gap
-  expect merge([whole(7), whole(7), whole(9)]) fails :overlap
-  expect merge([whole(u64.max_value()), whole(0)]) fails :gap
+  expect merge([seventh, summary_of(Layout.new(seed: 6), interval: 7)]) fails :different_layouts
+  expect merge([half, summary_of(interval: 7, queue: (0, 3))]) fails :different_queue_counts
+  expect merge([seventh, summary_of(interval: 7, queue: (1, 2))]) fails :overlap
+  expect merge([seventh, ninth]) fails :gap
+  expect merge([seventh, seventh, ninth]) fails :overlap
+  expect merge([summary_of(interval: u64.max_value()), summary_of(interval: 0)]) fails :gap
 }
 
 test "the first reason is given, even if it's in the last interval" {
-  faults = [whole(1), whole(3), whole(3), queue(0, 2), queue(1, 3)]
-  other_layout = queue(0, 1, interval: 8, layout: Layout.new(seed: 6))
+  faults = [
+    summary_of(interval: 1),
+    summary_of(interval: 3),
+    summary_of(interval: 3),
+    summary_of(interval: 7, queue: (0, 2)),
+    summary_of(interval: 7, queue: (1, 3)),
+  ]
+
+  other_layout = summary_of(Layout.new(seed: 6), interval: 8)
   expect merge(faults + [other_layout]) fails :different_layouts
   for order in every_order(faults) { expect merge(order) fails :different_queue_counts }
   expect merge(faults[..4]) fails :overlap
 }
 
 test "a bad range is refused only after the summaries' own faults" {
-  complete = whole(7)
-  half = queue(0, 2)
-  other_seed = queue(0, 1, layout: Layout.new(seed: 6))
+  complete = summary_of(interval: 7)
+  half = summary_of(interval: 7, queue: (0, 2))
+  other_seed = summary_of(Layout.new(seed: 6), interval: 7)
   expect compare_within(complete, other_seed, 1, 0) fails :different_layouts
   expect compare_within(half, each(complete, half), 1, 0) fails :incomplete_sender
   expect compare_within(complete, half, 1, 0) fails :incomplete_receiver
@@ -168,7 +173,9 @@ test "a bad range is refused only after the summaries' own faults" {
 
 // Returns a summary of the ids 0 to 999,999, each at the time that `stamp` gives it.
 fn million_packets(stamp: fn(Int) -> Int) -> Summary {
-  queue(0, 1, List.filled_by(1_000_000, id => packet(u64(id), stamp(id))))
+  var recorder = station_of(interval: 7)
+  recorder.record_all(List.filled_by(1_000_000, id => packet(u64(id), stamp(id))))
+  recorder.summary()
 }
 
 test "a range reveals one missing timestamp in a million" {
@@ -218,11 +225,11 @@ test "the marker after a lost one puts the receiver back in step" {
 
 test "one of an end's queues may miss a marker that another gets" {
   sent = merge([
-    queue(0, 1, [packet(1, 1000), packet(2, 1010)]),
-    queue(0, 1, [packet(3, 2000), packet(4, 2010)], interval: 8),
+    summary_of(packets: [packet(1, 1000), packet(2, 1010)], interval: 7),
+    summary_of(packets: [packet(3, 2000), packet(4, 2010)], interval: 8),
   ])
 
-  var stations = List.filled_by(2, n => Station.for_queue(Layout.new(), n, 2, interval: 7))
+  var stations = List.filled_by(2, n => station_of(interval: 7, queue: (n, 2)))
   stations[0].record(packet(1, 1050))
   seventh = stations[0].close_at_marker(8)
   stations[0].record(packet(3, 2070))
@@ -240,11 +247,11 @@ test "one of an end's queues may miss a marker that another gets" {
 }
 
 test "queues that miss different markers merge only at one that they both get" {
-  var sender = Station.new(Layout.new(), interval: 7)
-  sender.record_all([packet(1, 1000), packet(2, 1010), packet(3, 2000), packet(4, 3000)])
+  departures = [packet(1, 1000), packet(2, 1010), packet(3, 2000), packet(4, 3000)]
+  var sender = station_of(packets: departures, interval: 7)
   sent = sender.close_at_marker(10)
 
-  var stations = List.filled_by(2, n => Station.for_queue(Layout.new(), n, 2, interval: 7))
+  var stations = List.filled_by(2, n => station_of(interval: 7, queue: (n, 2)))
   stations[0].record(packet(1, 1050))
   stations[1].record(packet(2, 1070))
   firsts: List<Summary> = [stations[0].close_at_marker(8), stations[1].close_at_marker(9)]
@@ -265,11 +272,10 @@ test "queues that miss different markers merge only at one that they both get" {
 
 test "an outage's packets are lost, and its markers aren't needed" {
   sent = merge(List.filled_by(3, n => {
-    queue(0, 1, [packet(u64(1 + n), 1000 + 1000 * n)], interval: u64(7 + n))
+    summary_of(packets: [packet(u64(1 + n), 1000 + 1000 * n)], interval: u64(7 + n))
   }))
 
-  var receiver = Station.new(Layout.new(), interval: 7)
-  receiver.record(packet(1, 1050))
+  var receiver = station_of(packets: [packet(1, 1050)], interval: 7)
   found = compare(sent, receiver.close_at_marker(10))
   expect found.sent == 3 and found.lost() == 2
   expect found.delay == Delay { total: 50, packets: 1 }

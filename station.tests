@@ -1,5 +1,5 @@
 import codec
-import ./helpers { SmallLayout, peer_layout, summary_of }
+import ./helpers { SmallLayout, peer_layout, station_of, summary_of }
 import ./merge { merge }
 import ./model { plain_bucket, plain_column }
 
@@ -141,14 +141,11 @@ test "an impossible queue is refused" {
   expect Station.for_queue(Layout.new(), 0, each(0, -1, 4097)) fails :bad_queue_count
 }
 
-fn tiny_station() -> Station {
-  var station = Station.new(Layout.new(1, [1], seed: 5), interval: 7)
-  station.record_all([Packet { id: 1, time: 1000 }, Packet { id: 2, time: 1010 }])
-  station
-}
+const two_packets = [Packet { id: 1, time: 1000 }, Packet { id: 2, time: 1010 }]
 
 test "closing at the next marker is the same as closing without a number" {
-  var station = tiny_station(), counting = tiny_station()
+  var station = station_of(Layout.new(1, [1], seed: 5), two_packets, interval: 7)
+  var counting = copy station
   closed = station.close_at_marker(8)
   expect closed == counting.close_interval()
   expect station.summary() == Station.new(station.layout, interval: 8).summary()
@@ -157,7 +154,7 @@ test "closing at the next marker is the same as closing without a number" {
 }
 
 test "closing at a later marker gives a run" {
-  var station = tiny_station()
+  var station = station_of(Layout.new(1, [1], seed: 5), two_packets, interval: 7)
   closed = station.close_at_marker(9)
   expect station.summary() == Station.new(station.layout, interval: 9).summary()
   expect closed.coverage.first_interval == 7 and closed.coverage.last_interval == 8

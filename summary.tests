@@ -5,12 +5,8 @@ import ./report { Delay, compare }
 import ./station { Packet, Station }
 
 fn sample() -> Summary {
-  var station = Station.new(Layout.new(2, [1, 2], seed: 3), interval: 4)
-  for n in 0..6 {
-    station.record(Packet { id: u64(n), time: 1_800_000_000_000_000_000 + n })
-  }
-
-  station.summary()
+  packets = List.filled_by(6, n => Packet { id: u64(n), time: 1_800_000_000_000_000_000 + n })
+  summary_of(Layout.new(2, [1, 2], seed: 3), packets, interval: 4)
 }
 
 // One for each format.
