@@ -59,3 +59,38 @@ pub fn covering(first: u64, last: u64, present: [Int] = [0], count: Int = 1) -> 
 pub fn with_coverage(summary: Summary, coverage: Coverage) -> Summary {
   Summary.new(summary.layout, coverage, summary.banks)
 }
+
+// Returns the ids from 0 as they pass one end of a cable. Each is sent at 100 times its id, and
+// gets there `delay` later.
+pub fn traffic(count: Size, delay: Int = 0) -> List<Packet> {
+  List.filled_by(count, id => packet(u64(id), 100 * id + delay))
+}
+
+pub type Passing = packet(Packet) | marker(u64)
+
+// Spreads the markers evenly among the packets, with the last at the end. A none is a lost marker.
+pub fn with_markers(packets: [Packet], markers: [u64?]) -> List<Passing> {
+  require markers.size > 0, packets.size % markers.size == 0
+
+  share = packets.size / markers.size
+  var passings = List<Passing>()
+  for n, marker in markers {
+    for one in packets[n * share..(n + 1) * share] { passings.push(:packet(one)) }
+    if marker is some(number) { passings.push(:marker(number)) }
+  }
+
+  passings
+}
+
+// Returns the summaries of a station that starts in `interval`, and closes at each marker.
+pub fn split_by_markers(passings: [Passing], interval: u64) -> List<Summary> {
+  var station = station_of(interval: interval), summaries = List<Summary>()
+  for passing in passings {
+    match passing {
+      :packet(one) => station.record(one)
+      :marker(number) => summaries.push(station.close_at_marker(number))
+    }
+  }
+
+  summaries
+}

@@ -1,7 +1,9 @@
 // Measurements through the package's own calls.
 
 import codec
-import ./helpers { SmallLayout, packet, station_of, summary_of }
+import ./helpers {
+  SmallLayout, Passing, packet, split_by_markers, station_of, summary_of, traffic, with_markers,
+}
 import ./model { plain_report }
 
 fn every_order(summaries: [Summary]) -> List<List<Summary>> {
@@ -62,20 +64,16 @@ test "there's no report while a queue is missing, even an empty one" {
 }
 
 // Returns the summaries of intervals 0 and 1 at an end whose clock divides them.
-fn split_by_clock(delay: Int) -> List<Summary> {
-  var recorder = Station.new(Layout.new()), summaries = List<Summary>()
-  for id in 0..3000 {
-    time = 100 * id + delay
-    if time >= 200_000 and summaries.is_empty() { summaries.push(recorder.close_interval()) }
-    recorder.record(packet(u64(id), time))
-  }
-
-  summaries + [recorder.summary()]
+fn split_by_clock(packets: [Packet]) -> List<Summary> {
+  var recorder = station_of(packets: packets.filter(one => one.time < 200_000))
+  early = recorder.close_interval()
+  recorder.record_all(packets.filter(one => one.time >= 200_000))
+  [early, recorder.summary()]
 }
 
 test "merging intervals recovers the packets that crossed between them" {
-  sent = split_by_clock(0)
-  received = split_by_clock(50_000)
+  sent = split_by_clock(traffic(3000))
+  received = split_by_clock(traffic(3000, delay: 50_000))
 
   early = compare(sent[0], received[0])
   expect early.lost() == 500 and early.min_strays == 0
@@ -195,23 +193,9 @@ test "a range reveals clocks that wrapped" {
   expect compare_within(sent, received, 0, 1_000_000) fails :implausible_delay
 }
 
-// Returns an end's summaries of 3,000 packets. A marker follows each thousand, unless it's `lost`.
-fn split_by_markers(delay: Int, lost: [u64]) -> List<Summary> {
-  var recorder = Station.new(Layout.new(), interval: 7), summaries = List<Summary>()
-  for id in 0..3000 {
-    recorder.record(packet(u64(id), 100 * id + delay))
-    marker = u64(8 + id / 1000)
-    if id % 1000 == 999 and not lost.has(marker) {
-      summaries.push(recorder.close_at_marker(marker))
-    }
-  }
-
-  summaries
-}
-
 test "the marker after a lost one puts the receiver back in step" {
-  sent = split_by_markers(0, lost: [])
-  received = split_by_markers(50_000, lost: [8])
+  sent = split_by_markers(with_markers(traffic(3000), [8, 9, 10]), interval: 7)
+  received = split_by_markers(with_markers(traffic(3000, 50_000), [none, 9, 10]), interval: 7)
   expect compare(sent[0], received[0]) fails :different_intervals
 
   run = compare(merge(sent[..2]), received[0])
@@ -344,30 +328,27 @@ fn Follower.mark(edit self, marker: u64) {
   if replace(edit @last, run) is some(previous) { @kept.push(previous) }
 }
 
-// Returns each run's first interval, and its report.
-fn Follower.reports(self, sent: [Summary]) -> List<(u64, Report)> {
-  runs = if @last is some(run) { @kept + [run] } else { copy @kept }
+// Returns the first interval and the report of each run that a receiver keeps.
+fn follow(passings: [Passing], sent: [Summary]) -> List<(u64, Report)> {
+  var receiver = Follower {}
+  for passing in passings {
+    match passing {
+      :packet(one) => receiver.record(one)
+      :marker(number) => receiver.mark(number)
+    }
+  }
+
+  runs = if receiver.last is some(run) { receiver.kept + [run] } else { copy receiver.kept }
   runs.map(run => {
     same = sent.filter(one => run.interval <= one.interval <= run.coverage.last_interval)
     (run.interval, compare(merge(same), run))
   })
 }
 
-// The sender starts in interval 6, and sends a marker after each 1,000 of its 6,000 packets. The
-// receiver is switched on at the id 600, and gets the marker 9 as `damaged`.
+// The receiver is switched on at the id 600, and gets the marker 9 as `damaged`.
 fn join_live_cable(damaged: u64) -> List<(u64, Report)> {
-  var sender = Station.new(Layout.new(), interval: 6), sent = List<Summary>()
-  var receiver = Follower {}
-  for id in 0..6000 {
-    sender.record(packet(u64(id), 100 * id))
-    if id >= 600 { receiver.record(packet(u64(id), 100 * id + 50_000)) }
-    if id % 1000 == 999 {
-      sent.push(sender.close_at_marker(u64(7 + id / 1000)))
-      receiver.mark(if sender.interval == 9 { damaged } else { sender.interval })
-    }
-  }
-
-  receiver.reports(sent)
+  sent = split_by_markers(with_markers(traffic(6000), [7, 8, 9, 10, 11, 12]), interval: 6)
+  follow(with_markers(traffic(6000, delay: 50_000), [7, 8, damaged, 10, 11, 12])[600..], sent)
 }
 
 test "a receiver joins a live cable, and recovers from getting ahead" {
@@ -385,36 +366,32 @@ test "a marker that's just one too high isn't noticed" {
     == [(7, 0), (8, 1000), (10, -1000), (11, 0)]
 }
 
-type Passing = marker_arrives | marker_is_lost | marker_jumps(u8)
+type Fate = arrives | is_lost | jumps(u8)
 
 // A marker that jumps is at least two too high, and the one after it arrives.
 test "a receiver that follows the rules reports no false loss, wherever it joins" (
-  passings: List<Passing>,
+  fates: List<Fate>,
   joins_at: u8,
 ) {
-  var sender = Station.new(Layout.new()), sent = List<Summary>(), receiver = Follower {}
-  errors: List<u64?> = (passings + [Passing.marker_arrives, :marker_arrives]).flat_map(passing => {
-    match passing {
-      :marker_arrives => [some(u64(0))]
-      :marker_is_lost => [none]
-      :marker_jumps(extra) => [some(u64(extra) + 2), some(u64(0))]
-    }
-  })
-
-  first_seen = joins_at % (3 * errors.size - 3)
-  for id in 0..3 * errors.size {
-    sender.record(packet(u64(id), 100 * id))
-    if id >= first_seen { receiver.record(packet(u64(id), 100 * id + 50)) }
-    if id % 3 == 2 {
-      sent.push(sender.close_interval())
-      if id >= first_seen and errors[id / 3] is some(error) {
-        receiver.mark(sender.interval + error)
-      }
+  var markers = List<u64?>()
+  for fate in fates + [Fate.arrives, :arrives] {
+    next = u64(markers.size + 1)
+    match fate {
+      :arrives => markers.push(next)
+      :is_lost => markers.push(none)
+      :jumps(extra) => markers.extend([some(next + 2 + u64(extra)), some(next + 1)])
     }
   }
 
-  reports = receiver.reports(sent)
-  expect reports.last()?.0 == sender.interval - 1
+  count = 3 * markers.size
+  true_markers = List.filled_by(markers.size, n => some(u64(n + 1)))
+  sent = split_by_markers(with_markers(traffic(count), true_markers), interval: 0)
+
+  passings = with_markers(traffic(count, delay: 50), markers)
+  first_id = u64(joins_at % (count - 3))
+  first_seen = passings.find_where(passing => passing is :packet(one) and one.id == first_id)
+  reports = follow(passings[(first_seen else panic("every id passes"))..], sent)
+  expect reports.last()?.0 == u64(markers.size - 1)
   for (_, found) in reports {
     expect found.lost() == 0
       and found.delay == Delay { total: 50 * found.sent, packets: found.sent }
