@@ -164,74 +164,7 @@ average delay 60, from 2 packets
 1. **Start a station only at a marker, with that marker's number.** One that starts partway through an interval reports the packets that it missed as lost, and the tables can't tell the difference.
 2. **After an earlier marker, drop the station and its last summary, and start a new one at the next marker.** A station can't tell a late marker from being ahead of the sender, so do this for both. If you've already made a report from that summary, discard it.
 
-Here the receiver is switched on partway through interval 6, and the marker 9 arrives as 13.
-
-```stet
-import cable/lda { Layout, Packet, Station, Summary }
-
-// `last` is the station's last summary, which an earlier marker may yet discredit.
-type Receiver { station: Station? = none, last: Summary? = none, kept: List<Summary> = [] }
-
-fn Receiver.on_packet(edit self, packet: Packet) {
-  if edit @station is some(station) { station.record(packet) }
-}
-
-fn Receiver.on_marker(edit self, marker: u64) {
-  edit station = @station else {
-    @station = Station.new(Layout.new(), interval: marker)
-    return
-  }
-
-  run = station.close_at_marker(marker) catch e {
-    if e is :earlier_marker {
-      @station = none
-      @last = none
-    }
-
-    return
-  }
-
-  @keep_last()
-  @last = run
-}
-
-fn Receiver.keep_last(edit self) {
-  if @last.take() is some(run) { @kept.push(run) }
-}
-
-fn main() {
-  var sender = Station.new(Layout.new(), interval: 6), sent = List<Summary>()
-  var receiver = Receiver {}
-  for id in 0..6000 {
-    sender.record(Packet { id: u64(id), time: 100 * id })
-    if id >= 600 { receiver.on_packet(Packet { id: u64(id), time: 100 * id + 50_000 }) }
-    if id % 1000 == 999 {
-      marker = sender.interval + 1
-      sent.push(sender.close_at_marker(marker))
-      receiver.on_marker(if marker == 9 { 13 } else { marker })
-    }
-  }
-
-  receiver.keep_last()  // The measurement is over.
-  for run in receiver.kept {
-    same = sent.filter(one => run.interval <= one.interval <= run.coverage.last_interval)
-    report = lda.compare(lda.merge(same), run)
-    Console.print("interval {run.interval}: lost {report.lost()} of {report.sent}")
-    Console.print("  at least {report.min_strays} strays")
-    if report.delay is some(delay) {
-      Console.print("  average delay {delay.average()}, from {delay.packets} packets")
-    }
-  }
-}
-```
-```text
-interval 7: lost 0 of 1000
-  at least 0 strays
-  average delay 50000, from 1000 packets
-interval 11: lost 0 of 1000
-  at least 0 strays
-  average delay 50000, from 1000 packets
-```
+demo/live_cable.stet has a `Receiver` that follows both rules, and that you can copy.
 
 A marker that was only late costs a good summary and a restart. And the rules miss these faults, each of which can still give a false loss:
 - **A marker that's just one too high.** The true marker with that number then looks like a repeat, so one report has an interval's packets too few, and the next has that many too many. A larger jump is missed in the same way if the markers that would have been earlier are lost.

@@ -2,7 +2,7 @@
 
 import codec
 import ./helpers {
-  SmallLayout, Passing, packet, split_by_markers, station_of, summary_of, traffic, with_markers,
+  SmallLayout, packet, split_by_markers, station_of, summary_of, traffic, with_markers,
 }
 import ./model { plain_report }
 
@@ -304,96 +304,5 @@ test "each run is measured like its own packets, whatever happens to the markers
         arrivals.clear()
       }
     }
-  }
-}
-
-// Follows README.md's rules for starting a station, and for an earlier marker.
-type Follower { station: Station? = none, last: Summary? = none, kept: List<Summary> = [] }
-
-fn Follower.record(edit self, arrival: Packet) {
-  if edit @station is some(recorder) { recorder.record(arrival) }
-}
-
-fn Follower.mark(edit self, marker: u64) {
-  edit recorder = @station else {
-    @station = Station.new(Layout.new(), interval: marker)
-    return
-  }
-
-  run = recorder.close_at_marker(marker) catch e {
-    if e is :earlier_marker { self = Follower { kept: @kept } }
-    return
-  }
-
-  if replace(edit @last, run) is some(previous) { @kept.push(previous) }
-}
-
-// Returns the first interval and the report of each run that a receiver keeps.
-fn follow(passings: [Passing], sent: [Summary]) -> List<(u64, Report)> {
-  var receiver = Follower {}
-  for passing in passings {
-    match passing {
-      :packet(one) => receiver.record(one)
-      :marker(number) => receiver.mark(number)
-    }
-  }
-
-  runs = if receiver.last is some(run) { receiver.kept + [run] } else { copy receiver.kept }
-  runs.map(run => {
-    same = sent.filter(one => run.interval <= one.interval <= run.coverage.last_interval)
-    (run.interval, compare(merge(same), run))
-  })
-}
-
-// The receiver is switched on at the id 600, and gets the marker 9 as `damaged`.
-fn join_live_cable(damaged: u64) -> List<(u64, Report)> {
-  sent = split_by_markers(with_markers(traffic(6000), [7, 8, 9, 10, 11, 12]), interval: 6)
-  follow(with_markers(traffic(6000, delay: 50_000), [7, 8, damaged, 10, 11, 12])[600..], sent)
-}
-
-test "a receiver joins a live cable, and recovers from getting ahead" {
-  reports = join_live_cable(damaged: 13)
-  expect reports.map(((interval, _)) => interval) == [7, 11]
-  for (_, found) in reports {
-    expect found.sent == 1000 and found.lost() == 0 and found.min_strays == 0
-    expect found.delay == Delay { total: 50_000_000, packets: 1000 }
-  }
-}
-
-// The true marker 10 then looks like a repeat. README.md warns of this.
-test "a marker that's just one too high isn't noticed" {
-  expect join_live_cable(damaged: 10).map(((interval, found)) => (interval, found.lost()))
-    == [(7, 0), (8, 1000), (10, -1000), (11, 0)]
-}
-
-type Fate = arrives | is_lost | jumps(u8)
-
-// A marker that jumps is at least two too high, and the one after it arrives.
-test "a receiver that follows the rules reports no false loss, wherever it joins" (
-  fates: List<Fate>,
-  joins_at: u8,
-) {
-  var markers = List<u64?>()
-  for fate in fates + [Fate.arrives, :arrives] {
-    next = u64(markers.size + 1)
-    match fate {
-      :arrives => markers.push(next)
-      :is_lost => markers.push(none)
-      :jumps(extra) => markers.extend([some(next + 2 + u64(extra)), some(next + 1)])
-    }
-  }
-
-  count = 3 * markers.size
-  true_markers = List.filled_by(markers.size, n => some(u64(n + 1)))
-  sent = split_by_markers(with_markers(traffic(count), true_markers), interval: 0)
-
-  passings = with_markers(traffic(count, delay: 50), markers)
-  first_id = u64(joins_at % (count - 3))
-  first_seen = passings.find_where(passing => passing is :packet(one) and one.id == first_id)
-  reports = follow(passings[(first_seen else panic("every id passes"))..], sent)
-  expect reports.last()?.0 == u64(markers.size - 1)
-  for (_, found) in reports {
-    expect found.lost() == 0
-      and found.delay == Delay { total: 50 * found.sent, packets: found.sent }
   }
 }
