@@ -1,16 +1,31 @@
 // Which intervals, and which of an end's queues, a summary covers.
 
 import bytes { Bytes }
+import ./merge_rules { has_every_queue }
 
 pub const max_queues = 4096
 
 // The queues that are `present`, in rising order, out of an end's `count`. All of an end's queues
 // are written as queue 0 of 1, however many there were, so equal coverage is always an equal value.
+// Other code leaves that to the three functions below.
 pub data Queues { count: Int, present: List<Int> }
   where 1 <= count <= max_queues
     and (1 <= present.size < count or present.size == count == 1)
     and (every queue in present { 0 <= queue < count })
     and (every i in 1..present.size { present[i - 1] < present[i] })
+
+internal fn Queues.complete() -> Queues { Queues { count: 1, present: [0] } }
+
+// Returns these of an end's queues, which may be all of them.
+internal fn Queues.new(count: Int, take present: List<Int>) -> Queues {
+  if present.size == count { Queues.complete() } else { Queues { count, present } }
+}
+
+internal fn Queues.is_complete(self) -> Bool {
+  claim result == has_every_queue(self)
+
+  @count == 1
+}
 
 // The same queues in each of an unbroken run of intervals.
 pub type Coverage {
@@ -28,11 +43,18 @@ internal fn Coverage.new(first_interval: u64, last_interval: u64, take queues: Q
 }
 
 internal fn Coverage.whole_interval(interval: u64) -> Coverage {
-  Coverage.new(interval, interval, Queues { count: 1, present: [0] })
+  Coverage.new(interval, interval, Queues.complete())
+}
+
+// Returns whether it covers one interval, and all of its end's queues in that.
+internal fn Coverage.is_whole_interval(self) -> Bool {
+  claim result == (has_every_queue(@queues) and @first_interval == @last_interval)
+
+  self == Coverage.whole_interval(@first_interval)
 }
 
 // Returns whether it covers all of its end's queues.
-pub fn Coverage.is_complete(self) -> Bool { @queues.count == 1 }
+pub fn Coverage.is_complete(self) -> Bool { @queues.is_complete() }
 
 // Returns how many queues the end has, or none if they're all covered.
 pub fn Coverage.queue_count(self) -> Int? {

@@ -12,3 +12,9 @@ test "complete coverage has no queue count, and misses nothing" {
   expect coverage.is_complete() and coverage.queue_count() is none
   expect coverage.missing_queues().is_empty()
 }
+
+test "all of an end's queues are one value, however many there are" {
+  count = each(1, 2, max_queues)
+  expect Queues.new(count, List.filled_by(count, queue => queue)) == Queues.complete()
+  expect Queues.complete().is_complete() and not Queues.new(2, [0]).is_complete()
+}

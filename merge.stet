@@ -6,8 +6,8 @@ import ./bucket { Bucket }
 import ./coverage { Coverage, Queues }
 import ./layout { Layout }
 import ./merge_rules {
-  add_up_to, are_apart, are_sums, bucket_at, clash, counts_agree, coverages, has_gap,
-  has_no_overlap, has_queue, have_throughout, is_sum_at, is_union, parts_in, times_covered,
+  add_up_to, are_apart, are_sums, bucket_at, clash, counts_agree, coverages, has_every_queue,
+  has_gap, has_no_overlap, has_queue, have_throughout, is_sum_at, is_union, parts_in, times_covered,
   total_packets,
 }
 import ./rules { are_nested, count_in, has_bounded_times, is_nested_at }
@@ -138,11 +138,11 @@ fn has_different_counts(parts: [Coverage]) -> Bool {
   var ends_last: Int? = none
   for at, part in parts {
     invariant if ends_last is some(earlier) {
-      0 <= earlier < at and parts[earlier].queues.count != 1 and every i in 0..at {
-        parts[i].queues.count == 1 or parts[i].last_interval <= parts[earlier].last_interval
+      0 <= earlier < at and not has_every_queue(parts[earlier].queues) and every i in 0..at {
+        has_every_queue(parts[i].queues) or parts[i].last_interval <= parts[earlier].last_interval
       }
     } else {
-      every i in 0..at { parts[i].queues.count == 1 }
+      every i in 0..at { has_every_queue(parts[i].queues) }
     }
 
     if part.is_complete() { continue }
@@ -218,7 +218,7 @@ fn queues_of(parts: [Coverage]) -> Queues? fails MergeError {
   var is_present = List.filled(count, false)
   for at, part in parts {
     invariant every i in 0..at { parts[i].queues.count == count }
-    invariant is_present.size == count and (count > 1 or at <= 1)
+    invariant is_present.size == count and (not has_every_queue(parts[0].queues) or at <= 1)
     invariant every q in 0..count {
       times_covered(parts[..at], q) == if is_present[q] { 1 } else { 0 }
     }
@@ -244,12 +244,7 @@ fn queues_of(parts: [Coverage]) -> Queues? fails MergeError {
   present = List.filled_by(count, queue => queue).filter(queue => is_present[queue])
   prove every q in 0..count { present.has(q) == is_present[q] }
   prove is_present[parts[0].queues.present[0]]
-  sum = if present.size == count {
-    Queues { count: 1, present: [0] }
-  } else {
-    Queues { count, present }
-  }
-
+  sum = Queues.new(count, present)
   prove add_up_to(parts, sum)
   prove every other: Queues {
     if add_up_to(parts, other) { other == sum }

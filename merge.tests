@@ -52,8 +52,13 @@ fn cut_up(whole: Coverage, edit rng: random.Rng) -> List<Coverage> {
       + cut_up(covering(middle + 1, last, present, count), edit rng)
   }
 
-  end_count = if count == 1 { 2 + rng.below(3) } else { count }
-  var queues = if count == 1 { List.filled_by(end_count, queue => queue) } else { copy present }
+  end_count = if whole.is_complete() { 2 + rng.below(3) } else { count }
+  var queues = if whole.is_complete() {
+    List.filled_by(end_count, queue => queue)
+  } else {
+    copy present
+  }
+
   if queues.size == 1 { return [whole] }
   rng.shuffle(edit queues)
   cut = 1 + rng.below(queues.size - 1)

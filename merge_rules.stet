@@ -31,8 +31,10 @@ pub spec fn coverages(summaries: [Summary]) -> [Coverage] {
 }
 
 // All of an end's queues, however many there are, are written as queue 0 of 1.
+pub spec fn has_every_queue(queues: Queues) -> Bool { queues.count == 1 }
+
 pub spec fn has_queue(queues: Queues, queue: Int) -> Bool {
-  queues.count == 1 or queues.present.has(queue)
+  has_every_queue(queues) or queues.present.has(queue)
 }
 
 pub spec fn parts_in(parts: [Coverage], interval: Int) -> [Coverage] {
@@ -47,8 +49,8 @@ pub spec fn times_covered(parts: [Coverage], queue: Int) -> Int {
 pub spec fn clash(a: Coverage, b: Coverage) -> Bool {
   a.first_interval <= b.last_interval
     and b.first_interval <= a.last_interval
-    and a.queues.count != 1
-    and b.queues.count != 1
+    and not has_every_queue(a.queues)
+    and not has_every_queue(b.queues)
     and a.queues.count != b.queues.count
 }
 
@@ -72,7 +74,7 @@ pub spec fn has_no_overlap(parts: [Coverage]) -> Bool {
 // the number that the parts were made with.
 pub spec fn add_up_to(parts: [Coverage], queues: Queues) -> Bool {
   parts.size > 0 and every part in parts {
-    (queues.count == 1 or part.queues.count == queues.count)
+    (has_every_queue(queues) or part.queues.count == queues.count)
       and every queue in 0..part.queues.count {
         (times_covered(parts, queue) > 0) == has_queue(queues, queue)
       }

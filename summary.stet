@@ -96,7 +96,7 @@ const second_format_marker: u8 = 0xff
 pub fn Summary.encode(self) -> List<u8> {
   claim Summary.decode(result) == self
   claim has_right_checksum(result)
-  claim if @coverage.is_complete() and @coverage.last_interval == @interval {
+  claim if @coverage.is_whole_interval() {
     bytes.spells(result[..result.size - 4], FirstFormat {
       layout: @layout,
       interval: @interval,
@@ -107,7 +107,7 @@ pub fn Summary.encode(self) -> List<u8> {
   }
 
   var encoded = List<u8>()
-  if @coverage == Coverage.whole_interval(@interval) {
+  if @coverage.is_whole_interval() {
     encoded = bytes.encode(FirstFormat { layout: @layout, interval: @interval, banks: @banks })
   } else {
     encoded.push(second_format_marker)

@@ -48,7 +48,7 @@ spec fn are_in_order(parts: [Coverage]) -> Bool {
 spec fn have_one_count(parts: [Coverage]) -> Bool {
   every a in parts {
     every b in parts {
-      a.queues.count == 1 or b.queues.count == 1 or a.queues.count == b.queues.count
+      has_every_queue(a.queues) or has_every_queue(b.queues) or a.queues.count == b.queues.count
     }
   }
 }
@@ -79,7 +79,7 @@ proof fn order_in_interval_is_ignored(parts: [Coverage], other: [Coverage]) {
 
 // Incomplete queues have one that's missing.
 proof fn some_queue_is_missing(queues: Queues) {
-  claim queues.count == 1 or any queue in 0..queues.count { not queues.present.has(queue) }
+  claim has_every_queue(queues) or any queue in 0..queues.count { not queues.present.has(queue) }
 
   if every queue in 0..queues.count { queues.present.has(queue) } {
     pigeonhole(range_list(0, queues.count), queue => queue, queues.present)
@@ -95,7 +95,7 @@ proof fn sum_of_queues_is_unique(parts: [Coverage], one: Queues, other: Queues) 
   prove every queue in 0..count { has_queue(one, queue) == has_queue(other, queue) }
   some_queue_is_missing(one)
   some_queue_is_missing(other)
-  if one.count > 1 {
+  if not has_every_queue(one) {
     prove every i in 0..one.present.size { other.present.has(one.present[i]) }
 
     prove every i in 0..other.present.size { one.present.has(other.present[i]) }
