@@ -62,11 +62,11 @@ pub fn merge(summaries: [Summary]) -> Summary fails MergeError {
   claim if succeeds { is_union(result.coverage, coverages(summaries)) }
   claim if succeeds { are_sums(result.banks, summaries) }
 
-  if summaries.any(summary => summary.layout != summaries[0].layout) { fail :different_layouts }
+  if summaries.is_empty() { fail :nothing_to_merge }
+  layout = summaries[0].layout
+  if summaries.any(summary => summary.layout != layout) { fail :different_layouts }
   coverage = merge_coverage(summaries.map(summary => summary.coverage))
   if summaries.sum(summary => i128(summary.packets())) > max_packets { fail :too_many_packets }
-
-  layout = summaries[0].layout
   Summary.new(layout, coverage, sum_banks(layout, summaries))
 }
 
@@ -109,10 +109,9 @@ fn absorb_bank(edit bank: [Bucket], other: [Bucket]) {
 
 // Returns just what the parts cover between them.
 fn merge_coverage(parts: [Coverage]) -> Coverage fails MergeError {
+  proved require parts.size > 0
   claim never panics
-  claim if parts.is_empty() {
-    fails :nothing_to_merge
-  } else if not counts_agree(parts) {
+  claim if not counts_agree(parts) {
     fails :different_queue_counts
   } else if not has_no_overlap(parts) {
     fails :overlap
@@ -122,7 +121,6 @@ fn merge_coverage(parts: [Coverage]) -> Coverage fails MergeError {
     succeeds and is_union(result, parts)
   }
 
-  if parts.is_empty() { fail :nothing_to_merge }
   sorted = parts.sorted_by(part => part.first_interval)
   proof order_of_parts_is_ignored(parts, sorted)
   if has_different_counts(sorted) { fail :different_queue_counts }

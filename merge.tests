@@ -4,12 +4,14 @@ import ./model { plain_merge }
 import ./station { Packet }
 
 fn expect_plain_merge(parts: [Coverage]) {
+  empty = summary_of(Layout.new(1, [1]))
+  summaries = parts.map(part => with_coverage(empty, part))
   expected = plain_merge(parts) catch reason {
-    expect merge_coverage(parts) fails found and found == reason
+    expect merge(summaries) fails found and found == reason
     return
   }
 
-  expect merge_coverage(parts) == expected
+  expect merge(summaries).coverage == expected
 }
 
 // Every coverage of up to three queues, within three intervals from `start` on.
