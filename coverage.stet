@@ -1,7 +1,7 @@
 // Which intervals, and which of an end's queues, a summary covers.
 
 import bytes { Bytes }
-import ./merge_rules { has_every_queue }
+import ./merge_rules { has_every_queue, has_queue }
 
 pub const max_queues = 4096
 
@@ -16,8 +16,16 @@ pub data Queues { count: Int, present: List<Int> }
 
 internal fn Queues.complete() -> Queues { Queues { count: 1, present: [0] } }
 
-// Returns these of an end's queues, which may be all of them.
-internal fn Queues.new(count: Int, take present: List<Int>) -> Queues {
+// Returns the queues that are marked as present, which may be all of them.
+internal fn Queues.from_marks(is_present: [Bool]) -> Queues {
+  proved require is_present.size <= max_queues, is_present.has(true)
+  claim never panics
+  claim has_every_queue(result) or result.count == is_present.size
+  claim every queue in 0..is_present.size { has_queue(result, queue) == is_present[queue] }
+
+  count = is_present.size
+  present = List.filled_by(count, queue => queue).filter(queue => is_present[queue])
+  prove every queue in 0..count { present.has(queue) == is_present[queue] }
   if present.size == count { Queues.complete() } else { Queues { count, present } }
 }
 

@@ -15,6 +15,6 @@ test "complete coverage has no queue count, and misses nothing" {
 
 test "all of an end's queues are one value, however many there are" {
   count = each(1, 2, max_queues)
-  expect Queues.new(count, List.filled_by(count, queue => queue)) == Queues.complete()
-  expect Queues.complete().is_complete() and not Queues.new(2, [0]).is_complete()
+  expect Queues.from_marks(List.filled(count, true)) == Queues.complete()
+  expect Queues.complete().is_complete() and not Queues.from_marks([true, false]).is_complete()
 }

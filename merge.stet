@@ -210,25 +210,33 @@ fn queues_of(parts: [Coverage]) -> Queues? fails MergeError {
   claim if are_apart(parts) { succeeds } else { fails :overlap }
   claim if succeeds {
     every other: Queues { add_up_to(parts, other) == (result == other) }
+  } by {
+    if result is some(sum) {
+      prove add_up_to(parts, sum)
+      if add_up_to(parts, other) { sum_of_queues_is_unique(parts, other, sum) }
+    }
   }
 
-  count = (try parts.first()).queues.count
-  var is_present = List.filled(count, false)
+  if parts.is_empty() { return none }
+  if parts.size == 1 { return parts[0].queues }
+  Queues.from_marks(mark_queues(parts))
+}
+
+// Returns which of their end's queues one interval's parts have, unless they have one twice.
+fn mark_queues(parts: [Coverage]) -> List<Bool> fails MergeError {
+  proved require parts.size > 1, have_one_count(parts)
+  claim never panics
+  claim if are_apart(parts) { succeeds and are_marked(parts, result) } else { fails :overlap }
+  claim if succeeds { result[parts[0].queues.present[0]] }
+
+  var is_present = List.filled(parts[0].queues.count, false)
   for at, part in parts {
-    invariant every i in 0..at { parts[i].queues.count == count }
-    invariant is_present.size == count and (not has_every_queue(parts[0].queues) or at <= 1)
-    invariant every q in 0..count {
-      times_covered(parts[..at], q) == if is_present[q] { 1 } else { 0 }
-    }
+    invariant is_present.size == parts[0].queues.count and are_marked(parts[..at], is_present)
 
-    prove if part.queues.count != count {
-      times_covered(parts, max(part.queues.present[0], parts[0].queues.present[0])) > 1
-    }
-
-    // The incomplete parts are known to agree, so one of these two is complete.
-    if part.queues.count != count { fail :overlap }
+    proof complete_part_overlaps(parts, at)
+    if part.is_complete() { fail :overlap }
     for n, queue in part.queues.present {
-      invariant every q in 0..count {
+      invariant every q in 0..is_present.size {
         times_covered(parts[..at], q) + part.queues.present[..n].count_of(q)
           == if is_present[q] { 1 } else { 0 }
       }
@@ -239,16 +247,5 @@ fn queues_of(parts: [Coverage]) -> Queues? fails MergeError {
     }
   }
 
-  present = List.filled_by(count, queue => queue).filter(queue => is_present[queue])
-  prove every q in 0..count { present.has(q) == is_present[q] }
-  prove is_present[parts[0].queues.present[0]]
-  sum = Queues.new(count, present)
-  prove add_up_to(parts, sum)
-  prove every other: Queues {
-    if add_up_to(parts, other) { other == sum }
-  } by {
-    sum_of_queues_is_unique(parts, other, sum)
-  }
-
-  sum
+  is_present
 }

@@ -104,6 +104,27 @@ proof fn sum_of_queues_is_unique(parts: [Coverage], one: Queues, other: Queues) 
   }
 }
 
+// The parts are incomplete, and have each marked queue once and no others.
+spec fn are_marked(parts: [Coverage], is_present: [Bool]) -> Bool {
+  (every part in parts {
+    not has_every_queue(part.queues) and part.queues.count == is_present.size
+  })
+    and every queue in 0..is_present.size {
+      times_covered(parts, queue) == if is_present[queue] { 1 } else { 0 }
+    }
+}
+
+// A complete part overlaps any other part of its interval.
+proof fn complete_part_overlaps(parts: [Coverage], at: Int) {
+  require parts.size > 1, 0 <= at < parts.size
+  claim if has_every_queue(parts[at].queues) { not are_apart(parts) }
+
+  spec other = if at == 0 { 1 } else { 0 }
+  prove if has_every_queue(parts[at].queues) {
+    times_covered(parts, parts[other].queues.present[0]) > 1
+  }
+}
+
 // The parts before `next` have begun by the interval `at`, and `current` is those that haven't
 // ended.
 spec fn has_reached(parts: [Coverage], at: Int, next: Int, current: [Coverage]) -> Bool {
