@@ -24,8 +24,16 @@ internal fn Queues.from_marks(is_present: [Bool]) -> Queues {
   claim every queue in 0..is_present.size { has_queue(result, queue) == is_present[queue] }
 
   count = is_present.size
-  present = List.filled_by(count, queue => queue).filter(queue => is_present[queue])
-  prove every queue in 0..count { present.has(queue) == is_present[queue] }
+  var present = List<Int>()
+  for queue, is_marked in is_present {
+    invariant every q: Int { present.has(q) == (0 <= q < queue and is_present[q]) }
+    invariant every i in 1..present.size { present[i - 1] < present[i] }
+    invariant present.size <= queue
+      and (present.size == queue) == not is_present[..queue].has(false)
+
+    if is_marked { present.push(queue) }
+  }
+
   if present.size == count { Queues.complete() } else { Queues { count, present } }
 }
 

@@ -6,12 +6,13 @@ import ./bucket { Bucket }
 import ./coverage { Coverage, Queues }
 import ./layout { Layout }
 import ./merge_rules {
-  add_up_to, are_apart, are_sums, bucket_at, clash, counts_agree, coverages, has_every_queue,
-  has_gap, has_no_overlap, has_queue, have_throughout, is_sum_at, is_union, parts_in, times_covered,
-  total_packets,
+  add_up_to, are_apart, are_in_order, are_sums, bucket_at, clash, counts_agree, coverages,
+  has_every_queue, has_gap, has_no_overlap, has_queue, have_throughout, is_sum_at, is_union,
+  parts_in, times_covered, total_packets,
 }
 import ./rules { are_nested, count_in, has_bounded_times, is_nested_at }
 import ./summary { Summary, max_packets }
+import ./sweep { Sweep }
 
 // A merge is refused with the first of these that applies.
 pub type MergeError =
@@ -155,8 +156,8 @@ fn has_different_counts(parts: [Coverage]) -> Bool {
   false
 }
 
-// Joins parts that are in order of their first intervals. A run can have 2^64 intervals, so this
-// only looks at those where a part begins or has just ended.
+// Joins parts that are in order of their first intervals. There's a gap unless every interval has
+// the same queues as the first.
 fn join(parts: [Coverage]) -> Coverage fails MergeError {
   proved require parts.size > 0, are_in_order(parts), counts_agree(parts)
   claim never panics
@@ -168,58 +169,39 @@ fn join(parts: [Coverage]) -> Coverage fails MergeError {
   last = parts.map(part => part.last_interval).max() else panic("there are parts")
   proof unions_span_the_parts(parts, first, last)
 
-  // `common` is the queues that each interval so far has had, or none if there's been a gap. The
-  // search goes on after a gap, since an overlap is the reason to give.
-  var at = first, next = 0, current = List<Coverage>(), common: Queues? = none
-  loop {
-    decreases last - at
-    invariant first <= at <= last and has_reached(parts, at, next, current)
-    invariant are_apart_before(parts, at)
-    invariant at == first or is_common(common, parts, first, at)
+  var sweep = Sweep.new(parts, last), found_gap = false
+  prove parts_in(parts, first) == sweep.current
+  queues = queues_of(sweep.current)
 
-    while next < parts.size and parts[next].first_interval == at {
-      decreases parts.size - next
-      invariant has_reached(parts, at, next, current)
+  // The search goes on after a gap, since an overlap is the reason to give.
+  while sweep.last < last {
+    decreases last - sweep.last
+    invariant sweep.parts == parts and sweep.end == last and first <= sweep.last
+    invariant are_apart_before(parts, sweep.last + 1)
+    invariant found_gap == not have_throughout(parts, first, sweep.last + 1, queues)
 
-      current.push(parts[next])
-      next += 1
-    }
-
-    limit = if next < parts.size { parts[next].first_interval - 1 } else { last }
-    unchanged_to = min(limit, current.map(part => part.last_interval).min() else limit)
-    proof nothing_changes_until(parts, next, current, at, unchanged_to)
-    prove parts_in(parts, at) == current
-
-    queues = queues_of(current)
-    if at == first { common = queues } else if queues != common { common = none }
-    prove is_common(common, parts, first, unchanged_to + 1)
-    if unchanged_to == last { break }
-
-    proof ended_parts_stay_ended(parts[..next], at, unchanged_to + 1)
-    at = unchanged_to + 1
-    current.retain(part => part.last_interval >= at)
+    sweep = sweep.advanced()
+    prove parts_in(parts, sweep.first) == sweep.current
+    if sweep.current.is_empty() or queues_of(sweep.current) != queues { found_gap = true }
   }
 
-  Coverage.new(first, last, common else fail :gap)
+  if found_gap { fail :gap }
+  Coverage.new(first, last, queues)
 }
 
-// Returns the queues that one interval's parts have between them, or none if it has no parts.
-fn queues_of(parts: [Coverage]) -> Queues? fails MergeError {
-  proved require have_one_count(parts)
+// Returns the queues that one interval's parts have between them.
+fn queues_of(parts: [Coverage]) -> Queues fails MergeError {
+  proved require parts.size > 0, have_one_count(parts)
   claim never panics
   claim if are_apart(parts) { succeeds } else { fails :overlap }
   claim if succeeds {
     every other: Queues { add_up_to(parts, other) == (result == other) }
   } by {
-    if result is some(sum) {
-      prove add_up_to(parts, sum)
-      if add_up_to(parts, other) { sum_of_queues_is_unique(parts, other, sum) }
-    }
+    prove add_up_to(parts, result)
+    if add_up_to(parts, other) { sum_of_queues_is_unique(parts, other, result) }
   }
 
-  if parts.is_empty() { return none }
-  if parts.size == 1 { return parts[0].queues }
-  Queues.from_marks(mark_queues(parts))
+  if parts.size == 1 { parts[0].queues } else { Queues.from_marks(mark_queues(parts)) }
 }
 
 // Returns which of their end's queues one interval's parts have, unless they have one twice.

@@ -41,6 +41,16 @@ pub spec fn parts_in(parts: [Coverage], interval: Int) -> [Coverage] {
   parts.filter(part => part.first_interval <= interval <= part.last_interval)
 }
 
+pub spec fn are_in_order(parts: [Coverage]) -> Bool {
+  every j in 0..parts.size {
+    every i in 0..j { parts[i].first_interval <= parts[j].first_interval }
+  }
+}
+
+pub spec fn all_end_by(parts: [Coverage], end: Int) -> Bool {
+  every part in parts { part.last_interval <= end }
+}
+
 pub spec fn times_covered(parts: [Coverage], queue: Int) -> Int {
   parts.count(part => has_queue(part.queues, queue))
 }

@@ -38,12 +38,6 @@ proof fn sums_with_one_more(
   }
 }
 
-spec fn are_in_order(parts: [Coverage]) -> Bool {
-  every j in 0..parts.size {
-    every i in 0..j { parts[i].first_interval <= parts[j].first_interval }
-  }
-}
-
 // The incomplete parts of one interval have the same queue count.
 spec fn have_one_count(parts: [Coverage]) -> Bool {
   every a in parts {
@@ -125,24 +119,8 @@ proof fn complete_part_overlaps(parts: [Coverage], at: Int) {
   }
 }
 
-// The parts before `next` have begun by the interval `at`, and `current` is those that haven't
-// ended.
-spec fn has_reached(parts: [Coverage], at: Int, next: Int, current: [Coverage]) -> Bool {
-  0 <= next <= parts.size
-    and (every i in 0..next { parts[i].first_interval <= at })
-    and (every i in next..parts.size { parts[i].first_interval >= at })
-    and current == parts[..next].filter(part => part.last_interval >= at)
-}
-
 spec fn are_apart_before(parts: [Coverage], end: Int) -> Bool {
   every interval in 0..end { are_apart(parts_in(parts, interval)) }
-}
-
-// Every one of these intervals has the `common` queues, or if that's none, they have a gap.
-spec fn is_common(common: Queues?, parts: [Coverage], from: Int, to: Int) -> Bool {
-  every queues: Queues {
-    have_throughout(parts, from, to, queues) == (common == queues)
-  }
 }
 
 proof fn unions_span_the_parts(parts: [Coverage], first: u64, last: u64) {
@@ -158,27 +136,6 @@ proof fn unions_span_the_parts(parts: [Coverage], first: u64, last: u64) {
     prove parts_in(parts, whole.first_interval).size > 0
     prove parts_in(parts, whole.last_interval).size > 0
   }
-}
-
-// `current` is the parts of every interval from `at` until one begins or ends.
-proof fn nothing_changes_until(
-  parts: [Coverage],
-  next: Int,
-  current: [Coverage],
-  at: Int,
-  to: Int,
-) {
-  require 0 <= next <= parts.size, current == parts[..next].filter(part => part.last_interval >= at)
-  require every i in 0..next { parts[i].first_interval <= at }
-  require every i in next..parts.size { parts[i].first_interval > to }
-  require every part in current { part.last_interval >= to }
-  claim every interval in at..to + 1 { parts_in(parts, interval) == current }
-}
-
-proof fn ended_parts_stay_ended(parts: [Coverage], at: Int, later: Int) {
-  require at <= later
-  claim parts.filter(part => part.last_interval >= at).filter(part => part.last_interval >= later)
-    == parts.filter(part => part.last_interval >= later)
 }
 
 // A bucket has no more packets than its bank's total, or the full bank's.
