@@ -22,6 +22,7 @@ import ./rules {
   has_right_checksum, is_bank_delay, is_delay, is_plausible, strays_in, support_in, usable_at,
 }
 import ./station { Packet, Station, samples_are_nested }
+import ./station_rules { covers_run, has_same_layout_and_queue }
 import ./summary { Summary, summary_is_sound }
 
 // Nothing that a disagreeing bucket holds in its time sums, at either end, can change a delay.
@@ -452,7 +453,8 @@ pub fn a_run_is_its_intervals_merged(empty: Station, intervals: [List<Packet>]) 
 
   var counting = copy empty, marked = copy empty, summaries = List<Summary>()
   for at, packets in intervals {
-    invariant is_same_queue(counting, empty) and is_same_queue(marked, empty)
+    invariant has_same_layout_and_queue(counting, empty)
+    invariant has_same_layout_and_queue(marked, empty)
     invariant counting.interval == empty.interval + at and counting.recorded.is_empty()
     invariant marked.interval == empty.interval
     invariant marked.recorded == intervals[..at].flat_map(share => share)

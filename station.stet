@@ -11,10 +11,10 @@ import ./bucket { Bucket }
 import ./coverage { Coverage, Queues, max_queues }
 import ./layout { Layout, check_of, column_of, hash_of, sparsest_bank_is_last_to_sample }
 import ./placement {
-  bank_holds, column_for, hash_for, holds, is_sampled, packets_in, summarizes, total_check,
-  total_time,
+  bank_holds, column_for, hash_for, holds, is_sampled, packets_in, total_check, total_time,
 }
 import ./rules { are_nested, is_nested_at }
+import ./station_rules { has_closed, has_same_layout_and_queue, is_summary_through }
 import ./summary { Summary }
 
 // How many packets `record_all` hashes side by side.
@@ -45,6 +45,7 @@ pub type Station {
     @row_starts[zeros] == @layout.sparsest_bank(zeros) * @layout.buckets
   }
   claim cells_hold(@cells, @layout, @recorded)
+  claim every method { has_same_layout_and_queue(self, old self) }
 
 // Returns an end's only station, with nothing recorded. `interval` numbers the period that it
 // measures.
@@ -106,9 +107,7 @@ pub fn Station.for_queue(
 pub fn Station.record(edit self, packet: Packet) {
   claim never allocates
   claim never panics except [Bucket.add]
-  claim @recorded == old @recorded + [packet]
-  claim @layout == old @layout and @interval == old @interval
-  claim @queue == old @queue and @queue_count == old @queue_count
+  claim @recorded == old @recorded + [packet] and @interval == old @interval
 
   hash = hash_of(packet.id, @key)
   column = column_of(hash, u32(@layout.buckets))
@@ -121,9 +120,7 @@ pub fn Station.record(edit self, packet: Packet) {
 pub simd fn Station.record_all(edit self, packets: [Packet]) {
   claim never allocates
   claim never panics except [Bucket.add]
-  claim @recorded == old @recorded + packets
-  claim @layout == old @layout and @interval == old @interval
-  claim @queue == old @queue and @queue_count == old @queue_count
+  claim @recorded == old @recorded + packets and @interval == old @interval
 
   key = @key
   buckets = u32(@layout.buckets)
@@ -168,10 +165,7 @@ pub simd fn Station.record_all(edit self, packets: [Packet]) {
 // Returns the banks as they are now. The station can go on recording.
 pub fn Station.summary(self) -> Summary {
   claim never panics except [Bucket.absorb, Summary.new]
-  claim summarizes(result, @recorded)
-  claim result.layout == @layout and result.interval == @interval
-  claim result.coverage.last_interval == @interval
-  claim result.coverage.queues.count == @queue_count and result.coverage.queues.present == [@queue]
+  claim is_summary_through(result, self, @interval)
 
   @summary_through(@interval)
 }
@@ -180,10 +174,7 @@ pub fn Station.summary(self) -> Summary {
 fn Station.summary_through(self, last: u64) -> Summary {
   proved require @interval <= last
   claim never panics except [Bucket.absorb, Summary.new]
-  claim summarizes(result, @recorded)
-  claim result.layout == @layout and result.interval == @interval
-  claim result.coverage.last_interval == last
-  claim result.coverage.queues.count == @queue_count and result.coverage.queues.present == [@queue]
+  claim is_summary_through(result, self, last)
 
   width = @layout.buckets
   var banks = List<List<Bucket>>(), running = List.filled(width, Bucket {})
@@ -228,17 +219,11 @@ pub fn Station.close_interval(edit self) -> Summary fails CloseError {
   claim never panics except [Bucket.absorb, Summary.new]
   claim fails == (old @interval == u64.max_value())
   claim if fails { identical(self, old self) }
-  claim if succeeds {
-    result == (old self).summary() and summarizes(result, old @recorded)
-  }
-
-  claim if succeeds { @recorded.is_empty() and @interval == old @interval + 1 }
-  claim @layout == old @layout and @queue == old @queue and @queue_count == old @queue_count
+  claim if succeeds { has_closed(old self, self, result, old @interval + 1) }
+  claim if succeeds { result == (old self).summary() }
 
   if @interval == u64.max_value() { fail :last_interval }
-  closed = @summary()
-  @begin_interval(@interval + 1)
-  closed
+  @close_before(@interval + 1)
 }
 
 // A stale marker has the station's own interval, as when it's repeated. An earlier one has a lower
@@ -268,29 +253,19 @@ pub fn Station.close_at_marker(edit self, marker: u64) -> Summary fails MarkerEr
   }
 
   claim if fails { identical(self, old self) }
-  claim if succeeds {
-    result.layout == @layout and summarizes(result, old @recorded)
-  }
-
-  claim if succeeds {
-    result.coverage.first_interval == old @interval
-      and result.coverage.last_interval == marker - 1
-      and result.coverage.queues.count == @queue_count
-      and result.coverage.queues.present == [@queue]
-  }
-
-  claim if succeeds { @recorded.is_empty() and @interval == marker }
-  claim @layout == old @layout and @queue == old @queue and @queue_count == old @queue_count
+  claim if succeeds { has_closed(old self, self, result, marker) }
 
   if marker < @interval { fail :earlier_marker }
   if marker == @interval { fail :stale_marker }
-  closed = @summary_through(marker - 1)
-  @begin_interval(marker)
-  closed
+  @close_before(marker)
 }
 
-fn Station.begin_interval(edit self, interval: u64) {
+fn Station.close_before(edit self, next: u64) -> Summary {
+  proved require @interval < next
+
+  closed = @summary_through(next - 1)
   @cells.fill(Bucket {})
   @recorded = proof_only([])
-  @interval = interval
+  @interval = next
+  closed
 }

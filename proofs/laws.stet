@@ -301,18 +301,10 @@ proof fn totals_ignore_order(
   prove is_permutation(here, there)
 }
 
-spec fn is_same_queue(one: Station, other: Station) -> Bool {
-  one.layout == other.layout and one.queue == other.queue and one.queue_count == other.queue_count
-}
-
 // The summaries are of the station's queue, in one interval after another from its own.
 spec fn were_closed_in_turn(summaries: [Summary], station: Station) -> Bool {
   every i, summary in summaries {
-    summary.layout == station.layout
-      and summary.coverage.first_interval == station.interval + i
-      and summary.coverage.last_interval == station.interval + i
-      and summary.coverage.queues.count == station.queue_count
-      and summary.coverage.queues.present == [station.queue]
+    covers_run(summary, station, station.interval + i, station.interval + i)
   }
 }
 
