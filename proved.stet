@@ -32,9 +32,8 @@ pub proof fn spoiled_buckets_are_ignored(
   other_sent: Summary,
   other_received: Summary,
 ) {
-  require received.layout == sent.layout, received.interval == sent.interval
+  require received.layout == sent.layout
   require other_sent.layout == sent.layout, other_received.layout == sent.layout
-  require other_received.interval == other_sent.interval
   require every b in 0..sent.banks.size {
     every c in 0..sent.layout.buckets {
       differ_only_if_spoiled(
@@ -111,7 +110,7 @@ pub proof fn no_loss_is_exact(
   departures: [Packet],
   arrivals: [Packet],
 ) {
-  require received.layout == sent.layout, received.interval == sent.interval
+  require received.layout == sent.layout
   require summarizes(sent, departures), summarizes(received, arrivals)
   require is_permutation(ids_of(departures), ids_of(arrivals))
 
@@ -190,7 +189,7 @@ pub proof fn no_packet_counts_twice(
   departures: [Packet],
   arrivals: [Packet],
 ) {
-  require received.layout == sent.layout, received.interval == sent.interval
+  require received.layout == sent.layout
   require summarizes(sent, departures), summarizes(received, arrivals)
 
   spec left = supporting(sent, received, departures)
