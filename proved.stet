@@ -18,8 +18,9 @@ import ./placement {
 }
 import ./report { Delay, Report, compare, compare_within }
 import ./rules {
-  are_sound, averages_within, column_delay, column_support, count_in, delay_in, disagree,
-  has_right_checksum, is_bank_delay, is_delay, is_plausible, strays_in, support_in, usable_at,
+  are_sound, average_is_in_range, column_delay, column_support, count_in, delay_in,
+  delay_is_in_range, disagree, has_right_checksum, is_bank_delay, is_delay, strays_in, support_in,
+  usable_at, usable_buckets_are_in_range,
 }
 import ./station { Packet, Station, samples_are_nested }
 import ./station_rules { covers_run, has_same_layout_and_queue }
@@ -128,7 +129,7 @@ pub proof fn no_loss_is_exact(
   prove every c in 0..layout.buckets {
     here[c].count == there[c].count and here[c].check == there[c].check
   } by {
-    order_is_ignored(layout, 0, c, departures, arrivals)
+    same_ids_give_same_count_and_check(layout, 0, c, departures, arrivals)
   }
 
   summary_is_sound(sent)
@@ -236,7 +237,7 @@ pub proof fn loss_spoils_just_its_own_buckets(
           and packets_in(layout, bank, column, arrivals).size > 0)
     }
   } by {
-    order_is_ignored(layout, bank, column, departures, arrivals + lost)
+    same_ids_give_same_count_and_check(layout, bank, column, departures, arrivals + lost)
     prove packets_in(layout, bank, column, arrivals + lost)
       == packets_in(layout, bank, column, arrivals) + packets_in(layout, bank, column, lost)
   }
@@ -294,8 +295,8 @@ pub proof fn strays_are_never_overcounted(
     prove every c in 0..layout.buckets {
       strays_in(here[c], there[c]) <= packets_in(layout, 0, c, strays).size
     } by {
-      order_is_ignored(layout, 0, c, departures, delivered + lost)
-      order_is_ignored(layout, 0, c, arrivals, delivered + strays)
+      same_ids_give_same_count_and_check(layout, 0, c, departures, delivered + lost)
+      same_ids_give_same_count_and_check(layout, 0, c, arrivals, delivered + strays)
       prove packets_in(layout, 0, c, delivered + lost)
         == packets_in(layout, 0, c, delivered) + packets_in(layout, 0, c, lost)
       prove packets_in(layout, 0, c, delivered + strays)
@@ -307,10 +308,6 @@ pub proof fn strays_are_never_overcounted(
   }
 }
 
-spec fn is_in_range(delay: Delay?, lowest: Int, highest: Int) -> Bool {
-  if delay is some(found) { averages_within(found.total, found.packets, lowest, highest) }
-}
-
 // A report that passed a range never shows an average that the cable can't have.
 pub proof fn no_average_is_out_of_range(
   sent: Summary,
@@ -319,14 +316,22 @@ pub proof fn no_average_is_out_of_range(
   highest: Int,
 ) {
   claim if compare_within(sent, received, lowest, highest) returns report {
-    is_in_range(report.delay, lowest, highest)
-      and every bank in report.banks { is_in_range(bank.delay, lowest, highest) }
+    delay_is_in_range(report.delay, lowest, highest)
+      and every bank in report.banks { delay_is_in_range(bank.delay, lowest, highest) }
   }
 
   if compare_within(sent, received, lowest, highest) returns report {
-    columns_are_in_range(sent.banks, received.banks, sent.layout.buckets, lowest, highest)
-    prove every b in 0..sent.banks.size { is_in_range(report.banks[b].delay, lowest, highest) } by {
-      buckets_are_in_range(sent.banks[b], received.banks[b], sent.layout.buckets, lowest, highest)
+    combined_delay_stays_in_range(sent.banks, received.banks, sent.layout.buckets, lowest, highest)
+    prove every b in 0..sent.banks.size {
+      delay_is_in_range(report.banks[b].delay, lowest, highest)
+    } by {
+      bank_delay_stays_in_range(
+        sent.banks[b],
+        received.banks[b],
+        sent.layout.buckets,
+        lowest,
+        highest,
+      )
     }
   }
 }
@@ -373,7 +378,7 @@ pub proof fn merging_keeps_every_packet(
       }
     } by {
       buckets_sum_their_shares(layout, summaries, shares, bank, column)
-      totals_ignore_order(layout, bank, column, packets, shares.flat_map(share => share))
+      same_packets_give_same_bucket(layout, bank, column, packets, shares.flat_map(share => share))
     }
   }
 }

@@ -2,9 +2,9 @@
 
 import ./bucket { Bucket }
 import ./rules {
-  are_sound, is_bounded, column_delay, column_support, count_in, counts_buckets, delay_in, disagree,
-  has_no_usable_bucket, have_same_shape, is_bank_delay, is_combined_delay, is_plausible, strays_in,
-  strays_in_bank, support_in, usable, usable_at,
+  are_sound, column_delay, column_support, count_in, counts_buckets, delay_in, disagree,
+  has_no_usable_bucket, have_same_shape, is_bank_delay, is_bounded, is_combined_delay, strays_in,
+  strays_in_bank, support_in, usable, usable_at, usable_buckets_are_in_range,
 }
 import ./summary { Summary, summary_is_sound }
 
@@ -138,7 +138,7 @@ pub fn compare_within(sent: Summary, received: Summary, lowest: Int, highest: In
   claim if compare(sent, received) returns report {
     if lowest > highest {
       fails :bad_range
-    } else if not is_plausible(sent.banks, received.banks, lowest, highest) {
+    } else if not usable_buckets_are_in_range(sent.banks, received.banks, lowest, highest) {
       fails :implausible_delay
     } else {
       succeeds and result == report
@@ -151,7 +151,7 @@ pub fn compare_within(sent: Summary, received: Summary, lowest: Int, highest: In
 
   report = compare(sent, received)
   if lowest > highest { fail :bad_range }
-  if not averages_are_within(sent.banks, received.banks, lowest, highest) {
+  if has_usable_bucket_out_of_range(sent.banks, received.banks, lowest, highest) {
     fail :implausible_delay
   }
 
@@ -160,7 +160,7 @@ pub fn compare_within(sent: Summary, received: Summary, lowest: Int, highest: In
 
 // This looks at buckets that the combined delay passes over too, since a sparse one has fewer
 // packets to hide a bad timestamp among. It multiplies the limits so that nothing is rounded.
-fn averages_are_within(
+fn has_usable_bucket_out_of_range(
   sent: [List<Bucket>],
   received: [List<Bucket>],
   lowest: Int,
@@ -168,18 +168,18 @@ fn averages_are_within(
 ) -> Bool {
   proved require have_same_shape(sent, received), are_sound(sent), are_sound(received)
   claim never panics
-  claim result == is_plausible(sent, received, lowest, highest)
+  claim result == not usable_buckets_are_in_range(sent, received, lowest, highest)
 
   for bank, buckets in sent {
     for column, bucket in buckets {
       if not is_usable(bucket, received[bank][column]) { continue }
       total = received[bank][column].time_sum - bucket.time_sum
       packets = i128(bucket.count)
-      if not (packets * lowest <= total <= packets * highest) { return false }
+      if not (packets * lowest <= total <= packets * highest) { return true }
     }
   }
 
-  true
+  false
 }
 
 fn agree(sent: Bucket, received: Bucket) -> Bool {

@@ -131,13 +131,20 @@ pub spec fn is_combined_delay(
   )
 }
 
-// The exact average is from `lowest` to `highest`.
-pub spec fn averages_within(total: Int, packets: Int, lowest: Int, highest: Int) -> Bool {
+// The exact average of some packets with this total delay is from `lowest` to `highest`.
+pub spec fn average_is_in_range(total: Int, packets: Int, lowest: Int, highest: Int) -> Bool {
   lowest * packets <= total <= highest * packets
 }
 
+// A report's delay, or a bank's, has its average in the range, unless it's none.
+pub spec fn delay_is_in_range(delay: Delay?, lowest: Int, highest: Int) -> Bool {
+  if delay is some(found) {
+    average_is_in_range(found.total, found.packets, lowest, highest)
+  }
+}
+
 // Every usable bucket has an average delay from `lowest` to `highest`.
-pub spec fn is_plausible(
+pub spec fn usable_buckets_are_in_range(
   sent: [List<Bucket>],
   received: [List<Bucket>],
   lowest: Int,
@@ -147,7 +154,7 @@ pub spec fn is_plausible(
     every column in 0..sent[bank].size {
       if usable_at(sent, received, bank, column) {
         total = received[bank][column].time_sum - sent[bank][column].time_sum
-        averages_within(total, sent[bank][column].count, lowest, highest)
+        average_is_in_range(total, sent[bank][column].count, lowest, highest)
       }
     }
   }

@@ -34,7 +34,7 @@ proof fn checksum_shows_change(encoded: [u8], at: Int, byte: u8) {
   if at < end { crc.crc32c_shows_change(0, encoded[..end], at, byte) }
 }
 
-proof fn order_is_ignored(
+proof fn same_ids_give_same_count_and_check(
   layout: Layout,
   bank: Int,
   column: Int,
@@ -88,7 +88,7 @@ proof fn spoiled_needs_loss_or_strays(sent: [Bucket], received: [Bucket], end: I
   if end > 0 { spoiled_needs_loss_or_strays(sent, received, end - 1) }
 }
 
-proof fn column_is_in_range(
+proof fn column_delay_stays_in_range(
   sent: [List<Bucket>],
   received: [List<Bucket>],
   column: Int,
@@ -96,40 +96,40 @@ proof fn column_is_in_range(
   lowest: Int,
   highest: Int,
 ) {
-  require is_plausible(sent, received, lowest, highest)
+  require usable_buckets_are_in_range(sent, received, lowest, highest)
   decreases sent.size - bank
 
   spec total = column_delay(sent, received, column, bank)
-  claim averages_within(total, column_support(sent, received, column, bank), lowest, highest)
+  claim average_is_in_range(total, column_support(sent, received, column, bank), lowest, highest)
 
   if bank < sent.size {
-    column_is_in_range(sent, received, column, bank + 1, lowest, highest)
+    column_delay_stays_in_range(sent, received, column, bank + 1, lowest, highest)
   }
 }
 
 // The first `end` columns have a combined average that's in range.
-proof fn columns_are_in_range(
+proof fn combined_delay_stays_in_range(
   sent: [List<Bucket>],
   received: [List<Bucket>],
   end: Int,
   lowest: Int,
   highest: Int,
 ) {
-  require is_plausible(sent, received, lowest, highest), end >= 0
+  require usable_buckets_are_in_range(sent, received, lowest, highest), end >= 0
   decreases end
 
   spec total = range_list(0, end).sum(c => column_delay(sent, received, c, 0))
   spec packets = range_list(0, end).sum(c => column_support(sent, received, c, 0))
-  claim averages_within(total, packets, lowest, highest)
+  claim average_is_in_range(total, packets, lowest, highest)
 
   if end > 0 {
-    columns_are_in_range(sent, received, end - 1, lowest, highest)
-    column_is_in_range(sent, received, end - 1, 0, lowest, highest)
+    combined_delay_stays_in_range(sent, received, end - 1, lowest, highest)
+    column_delay_stays_in_range(sent, received, end - 1, 0, lowest, highest)
   }
 }
 
 // So do a bank's first `end` buckets.
-proof fn buckets_are_in_range(
+proof fn bank_delay_stays_in_range(
   sent: [Bucket],
   received: [Bucket],
   end: Int,
@@ -138,7 +138,7 @@ proof fn buckets_are_in_range(
 ) {
   require 0 <= end <= sent.size, sent.size == received.size
   require every c in 0..sent.size {
-    averages_within(
+    average_is_in_range(
       delay_in(sent[c], received[c]),
       support_in(sent[c], received[c]),
       lowest,
@@ -150,10 +150,10 @@ proof fn buckets_are_in_range(
 
   spec total = range_list(0, end).sum(c => delay_in(sent[c], received[c]))
   spec packets = range_list(0, end).sum(c => support_in(sent[c], received[c]))
-  claim averages_within(total, packets, lowest, highest)
+  claim average_is_in_range(total, packets, lowest, highest)
 
   if end > 0 {
-    buckets_are_in_range(sent, received, end - 1, lowest, highest)
+    bank_delay_stays_in_range(sent, received, end - 1, lowest, highest)
   }
 }
 
@@ -284,7 +284,7 @@ proof fn buckets_sum_their_shares(
   }
 }
 
-proof fn totals_ignore_order(
+proof fn same_packets_give_same_bucket(
   layout: Layout,
   bank: Int,
   column: Int,
