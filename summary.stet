@@ -12,9 +12,11 @@ internal const max_packets = 1 << 56
 
 const checksum_size = 4
 
-// `interval` is the first that it covers, and `banks[b][c]` is the bucket of bank b in column c.
+// `banks[b][c]` is the bucket of bank b in column c.
 pub type Summary {
   pub readonly layout: Layout,
+  // This repeats `coverage.first_interval`. The first version had no coverage, since a summary was
+  // always of one interval, and programs that import the package still read this field.
   pub readonly interval: u64,
   pub readonly coverage: Coverage,
   pub readonly banks: List<List<Bucket>>,
@@ -85,11 +87,14 @@ DecodeError is Shown {
 // A complete summary of one interval is sent as this, which is all that the first version reads.
 data FirstFormat is Bytes { layout: Layout, interval: u64, banks: List<List<Bucket>> }
 
-// Any other summary is sent as this, after the marker.
+// Any other summary is sent as this, after the prefix.
 data SecondFormat is Bytes { layout: Layout, coverage: Coverage, banks: List<List<Bucket>> }
 
 // Stet's binary format reserves this byte, so the first version refuses what begins with it.
-const second_format_marker: u8 = 0xff
+const second_format_prefix: u8 = 0xff
+
+// What either format is read into, before its banks are checked.
+data UncheckedSummary { layout: Layout, coverage: Coverage, banks: List<List<Bucket>> }
 
 // Returns the summary in Stet's binary format, followed by its little-endian CRC-32C. The checksum
 // is needed because nothing else would reveal a damaged time sum.
@@ -110,7 +115,7 @@ pub fn Summary.encode(self) -> List<u8> {
   if @coverage.is_whole_interval() {
     encoded = bytes.encode(FirstFormat { layout: @layout, interval: @interval, banks: @banks })
   } else {
-    encoded.push(second_format_marker)
+    encoded.push(second_format_prefix)
     bytes.encode_to(
       SecondFormat { layout: @layout, coverage: @coverage, banks: @banks },
       edit encoded,
@@ -131,20 +136,24 @@ pub fn Summary.decode(encoded: [u8]) -> Summary fails DecodeError {
   if encoded.size < checksum_size { fail :bad_checksum }
   body = encoded[..encoded.size - checksum_size]
   if encoded.load_le32(body.size) != crc.crc32c(0, body) { fail :bad_checksum }
-  SecondFormat { layout, coverage, banks } = read_either_format(body) else fail :invalid_summary
+  UncheckedSummary { layout, coverage, banks } = read_either_format(body) else fail :invalid_summary
   if not (fits_layout(banks, layout) and could_be_recorded(banks)) { fail :invalid_summary }
   Summary.new(layout, coverage, banks)
 }
 
-fn read_either_format(body: [u8]) -> SecondFormat? {
-  if body.first() == second_format_marker { return bytes.try_decode<SecondFormat>(body[1..]) }
+fn read_either_format(body: [u8]) -> UncheckedSummary? {
+  if body.first() == second_format_prefix {
+    SecondFormat { layout, coverage, banks } = try bytes.try_decode<SecondFormat>(body[1..])
+    return UncheckedSummary { layout, coverage, banks }
+  }
+
   FirstFormat { layout, interval, banks } = try read_first_format(body)
-  SecondFormat { layout, coverage: Coverage.whole_interval(interval), banks }
+  UncheckedSummary { layout, coverage: Coverage.whole_interval(interval), banks }
 }
 
 // The first version reads every summary this way.
 fn read_first_format(body: [u8]) -> FirstFormat? {
-  claim if body.size > 0 and body[0] == second_format_marker { result is none }
+  claim if body.size > 0 and body[0] == second_format_prefix { result is none }
 
   bytes.try_decode<FirstFormat>(body)
 }

@@ -167,7 +167,7 @@ fn forge_run(
   queues = LooseQueues { count, present }
   coverage = LooseCoverage { first_interval: first, last_interval: last, queues }
   run = LooseRun { layout: LooseLayout { buckets: 1, one_in: [1] }, coverage, banks: [[bucket]] }
-  with_checksum(concat([[second_format_marker], bytes.encode(run)]))
+  with_checksum(concat([[second_format_prefix], bytes.encode(run)]))
 }
 
 test "impossible coverage is refused, even with a good checksum" {
