@@ -26,8 +26,6 @@ internal fn Queues.from_marks(is_present: [Bool]) -> Queues {
   count = is_present.size
   var present = List<Int>()
   for queue, is_marked in is_present {
-    invariant every q: Int { present.has(q) == (0 <= q < queue and is_present[q]) }
-    invariant every i in 1..present.size { present[i - 1] < present[i] }
     invariant present.size <= queue
       and (present.size == queue) == not is_present[..queue].has(false)
 

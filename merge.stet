@@ -197,7 +197,6 @@ fn queues_of(parts: [Coverage]) -> Queues fails MergeError {
   claim if succeeds {
     every other: Queues { add_up_to(parts, other) == (result == other) }
   } by {
-    prove add_up_to(parts, result)
     if add_up_to(parts, other) { sum_of_queues_is_unique(parts, other, result) }
   }
 

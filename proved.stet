@@ -105,10 +105,7 @@ pub fn a_run_is_its_intervals_merged(empty: Station, intervals: [List<Packet>]) 
 
   var counting = copy empty, marked = copy empty, summaries = List<Summary>()
   for at, packets in intervals {
-    invariant has_same_layout_and_queue(counting, empty)
-    invariant has_same_layout_and_queue(marked, empty)
     invariant counting.interval == empty.interval + at and counting.recorded.is_empty()
-    invariant marked.interval == empty.interval
     invariant marked.recorded == intervals[..at].flat_map(share => share)
     invariant summaries.size == at and were_closed_in_turn(summaries, empty)
     invariant every i, summary in summaries { summarizes(summary, intervals[i]) }

@@ -60,6 +60,8 @@ fn stretch_from(
 
   while next < parts.size and parts[next].first_interval == first {
     decreases parts.size - next
+
+    // `current` is the parts that have begun and haven't ended.
     invariant has_reached(parts, first, next, current)
 
     current.push(parts[next])

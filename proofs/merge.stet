@@ -87,7 +87,6 @@ proof fn sum_of_queues_is_unique(parts: [Coverage], one: Queues, other: Queues) 
 
   spec count = parts[0].queues.count
   prove every queue in 0..count { has_queue(one, queue) == has_queue(other, queue) }
-  some_queue_is_missing(one)
   some_queue_is_missing(other)
   if not has_every_queue(one) {
     prove every i in 0..one.present.size { other.present.has(one.present[i]) }
